@@ -28,13 +28,16 @@ pub data Position { cash: Cents, owes: Cents, is_owed: Cents }
 // Negative if the party is short on its own.
 pub fn Position.surplus(self) -> Int { @cash + @is_owed - @owes }
 
-pub fn Book.positions(self) -> List<Position> {
-  claim result.size == @parties.size
-  claim every party, position in result {
+pub spec fn Book.has_positions(self, positions: [Position]) -> Bool {
+  positions.size == @parties.size and every party, position in positions {
     position.cash == @parties[party].cash
       and position.owes == @owes(party)
       and position.is_owed == @is_owed(party)
   }
+}
+
+pub fn Book.positions(self) -> List<Position> {
+  claim @has_positions(result)
 
   var positions = @parties.map(party => Position { cash: party.cash, owes: 0, is_owed: 0 })
   for debt in @debts {

@@ -136,3 +136,20 @@ proof fn pays_its_share(book: Book, shares: Shares, party: Int) {
     debt => if debt.debtor == party { shares.paid_on(debt) } else { 0 },
   )
 }
+
+pub proof fn receives_no_more_than_it_is_owed(book: Book, shares: Shares, party: Int) {
+  require shares.clears(book)
+  claim shares.paid_to(book.debts, party) <= book.is_owed(party) * shares.scale()
+
+  sum_scaled(
+    book.debts,
+    shares.scale(),
+    debt => if debt.creditor == party { debt.amount } else { 0 },
+    debt => if debt.creditor == party { debt.amount * shares.scale() } else { 0 },
+  )
+  sum_le(
+    book.debts,
+    debt => if debt.creditor == party { shares.paid_on(debt) } else { 0 },
+    debt => if debt.creditor == party { debt.amount * shares.scale() } else { 0 },
+  )
+}

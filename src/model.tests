@@ -1,0 +1,91 @@
+// A slow model of the spec for small books. It uses Cramer's rule, and none of the program's code.
+import ./book { Book }
+
+// Party p pays `tops[p] / bottom` of each of its debts.
+pub data Fractions { tops: List<i128>, bottom: i128 }
+
+pub fn owes(book: Book, party: Int) -> Int {
+  book.debts.sum(debt => if debt.debtor == party { debt.amount } else { 0 })
+}
+
+// What a party has and receives, times `bottom`.
+fn funds(book: Book, paid: Fractions, party: Int) -> i128 {
+  var total = paid.bottom * book.parties[party].cash
+  for debt in book.debts {
+    if debt.creditor == party { total += paid.tops[debt.debtor] * debt.amount }
+  }
+
+  total
+}
+
+fn determinant(matrix: [List<Int>]) -> i128 {
+  if matrix.is_empty() { return 1 }
+
+  var total: i128 = 0
+  for column, entry in matrix[0] {
+    if entry == 0 { continue }
+    var minor = copy matrix[1..]
+    for edit row in minor { _ = row.remove(column) }
+    total += determinant(minor) * entry * if column % 2 == 0 { 1 } else { -1 }
+  }
+
+  total
+}
+
+// The payments if the short parties pay all that they have and receive, and the rest pay in full.
+fn supposing(book: Book, is_short: [Bool]) -> Fractions? {
+  size = book.parties.size
+  var matrix = List.filled(size, List.filled(size, 0)), right = List.filled(size, 1)
+  for party in 0..size {
+    matrix[party][party] = if is_short[party] { owes(book, party) } else { 1 }
+    if is_short[party] { right[party] = book.parties[party].cash }
+  }
+
+  for debt in book.debts {
+    if is_short[debt.creditor] { matrix[debt.creditor][debt.debtor] -= debt.amount }
+  }
+
+  bottom = determinant(matrix)
+  if bottom <= 0 { return none }
+
+  var tops = List<i128>()
+  for party in 0..size {
+    var replaced = copy matrix
+    for at, edit row in replaced { row[party] = right[at] }
+    tops.push(determinant(replaced))
+  }
+
+  Fractions { tops, bottom }
+}
+
+// Tries every set of short parties, and returns those in which nobody pays more than they owe, or
+// more than they have and receive.
+pub fn affordable_settlements(book: Book) -> List<Fractions> {
+  size = book.parties.size
+  var found = List<Fractions>()
+  for bits in 0..(1 << size) {
+    paid = supposing(book, List.filled_by(size, party => (bits >> party) % 2 == 1)) else continue
+    is_affordable = every party, top in paid.tops {
+      0 <= top <= paid.bottom and top * owes(book, party) <= funds(book, paid, party)
+    }
+
+    if is_affordable { found.push(paid) }
+  }
+
+  found
+}
+
+// The round in which each party falls short, solving from scratch in each.
+pub fn rounds(book: Book) -> List<Int?> {
+  var found = List<Int?>.filled(book.parties.size, none)
+  for round in 1..=book.parties.size {
+    paid = supposing(book, found.map(each => each is not none)) else panic("a round has a solution")
+    for party, edit fell_short in found {
+      if fell_short is none and funds(book, paid, party) < paid.bottom * owes(book, party) {
+        fell_short = round
+      }
+    }
+  }
+
+  found
+}

@@ -1,0 +1,47 @@
+// The exact settlement of a book, and how each party stands in it.
+import ./book { Book, Position }
+import ./clearing { Shares }
+import ./solver
+
+pub type Settlement {
+  pub readonly book: Book,
+  pub readonly positions: List<Position>,
+  pub readonly shares: Shares,
+  pub readonly rounds: List<Int?>,  // The round in which each party fell short, from 1, if it did.
+}
+  claim @book.has_positions(@positions)
+  claim @shares.clears(@book)
+
+// The solver isn't proved, so its answer is checked on every call.
+pub fn settle(take book: Book) -> Settlement {
+  claim result.book == old book
+
+  solution = solver.solve(book)
+  if not solution.shares.is_clearing(book) { panic("the solver's answer follows the rules") }
+  positions = book.positions()
+  Settlement { book, positions, shares: solution.shares, rounds: solution.rounds }
+}
+
+pub type Standing = pays_in_full | short_on_its_own | dragged_down
+
+pub fn Settlement.standing(self, party: Size) -> Standing {
+  require party < @book.parties.size
+  claim (result is :pays_in_full) == (@shares.numerator(party) == @shares.scale())
+  claim (result is :short_on_its_own)
+    == (@book.parties[party].cash + @book.is_owed(party) < @book.owes(party))
+
+  // Nobody is called short who has and receives enough.
+  claim (result is :pays_in_full)
+    == (@shares.funds(@book, party) >= @book.owes(party) * @shares.scale())
+
+  // Nobody is called dragged down unless its debtors really pay it less than they owe.
+  claim if result is :dragged_down {
+    @shares.paid_to(@book.debts, party) < @book.is_owed(party) * @shares.scale()
+  }
+
+  proof clearing.receives_no_more_than_it_is_owed(@book, @shares, party)
+  if @positions[party].surplus() < 0 { return :short_on_its_own }
+
+  is_whole = @shares.numerators[party].compare(@shares.denominator) == 0
+  if is_whole { :pays_in_full } else { :dragged_down }
+}
