@@ -126,7 +126,7 @@ pub proof fn keeps_the_promises(book: Book, shares: Shares, party: Int) {
   pays_its_share(book, shares, party)
 }
 
-proof fn pays_its_share(book: Book, shares: Shares, party: Int) {
+pub proof fn pays_its_share(book: Book, shares: Shares, party: Int) {
   claim shares.paid_by(book.debts, party) == shares.numerator(party) * book.owes(party)
 
   sum_scaled(

@@ -1,11 +1,4 @@
-import ./samples { book_of }
-
-fn shares_of(numerators: [Int], denominator: Int) -> Shares {
-  Shares {
-    numerators: numerators.map(n => Integer.from_int(n)),
-    denominator: Integer.from_int(denominator),
-  }
-}
+import ./samples { book_of, shares_of }
 
 // The first party has 10 and owes 30. The second has 5, and owes 12 to the third.
 fn chain() -> Book { book_of([10, 5, 0], [(0, 1, 30), (1, 2, 12)]) }

@@ -1,6 +1,8 @@
 // Books for the tests of every module.
+import big { Integer }
 import random
 import ./book { Book, Cents, Debt, Party }
+import ./clearing { Shares }
 
 // Each debt is a debtor, a creditor and an amount.
 pub fn book_of(cash: [Cents], debts: [(Int, Int, Int)]) -> Book {
@@ -39,4 +41,11 @@ pub fn tangled_book(seed: u64, size: Size, largest: Int) -> Book {
   }
 
   book_of(cash, debts)
+}
+
+pub fn shares_of(numerators: [Int], denominator: Int) -> Shares {
+  Shares {
+    numerators: numerators.map(n => Integer.from_int(n)),
+    denominator: Integer.from_int(denominator),
+  }
 }

@@ -1,6 +1,7 @@
 // The exact settlement of a book, and how each party stands in it.
 import ./book { Book, Position }
 import ./clearing { Shares }
+import ./greatest
 import ./solver
 
 pub type Settlement {
@@ -11,6 +12,7 @@ pub type Settlement {
 }
   claim @book.has_positions(@positions)
   claim @shares.clears(@book)
+  claim greatest.pays_the_most(@book, @shares)
 
 // The solver isn't proved, so its answer is checked on every call.
 pub fn settle(take book: Book) -> Settlement {
@@ -18,6 +20,8 @@ pub fn settle(take book: Book) -> Settlement {
 
   solution = solver.solve(book)
   if not solution.shares.is_clearing(book) { panic("the solver's answer follows the rules") }
+  if not greatest.is_greatest(book, solution.shares) { panic("the solver's answer pays the most") }
+
   positions = book.positions()
   Settlement { book, positions, shares: solution.shares, rounds: solution.rounds }
 }
