@@ -1,0 +1,150 @@
+// The proposed settlement: payments in whole cents, checked against the exact ones.
+import big { Integer }
+import ./book { Book, Cents, Debt }
+import ./clearing { Shares }
+import ./rounding
+import ./settlement { Settlement }
+
+part proofs/plan
+
+pub data Payment { debt: Debt, paid: Cents }
+
+// A party's money in the plan.
+pub data Account { cash: Cents, receives: Cents, pays: Cents }
+
+pub fn Account.keeps(self) -> Int { @cash + @receives - @pays }
+
+pub type Plan {
+  pub readonly exact: Settlement,
+  pub readonly payments: List<Payment>,
+  pub readonly accounts: List<Account>,
+}
+  claim @payments.map(payment => payment.debt) == @exact.book.debts
+  claim adds_up(@exact.book, @payments, @accounts)
+  claim stays_close(@exact, @payments, @accounts)
+
+// The rounding isn't proved, so its answer is checked on every call.
+pub fn propose(take exact: Settlement) -> Plan {
+  claim result.exact == old exact
+
+  amounts = rounding.round_payments(exact)
+  checked(exact, amounts) else panic("rounding moves no amount by a whole cent")
+}
+
+fn checked(take exact: Settlement, amounts: [Cents]) -> Plan? {
+  claim if result is some(plan) { plan.exact == old exact }
+
+  debts = exact.book.debts
+  payments = List.filled_by(debts.size, at => Payment { debt: debts[at], paid: amounts[at] })
+  accounts = add_up(exact.book, payments)
+  if not is_close(exact, payments, accounts) { return none }
+  Plan { exact, payments, accounts }
+}
+
+spec fn paid_by(payments: [Payment], party: Int) -> Int {
+  payments.sum(payment => if payment.debt.debtor == party { payment.paid } else { 0 })
+}
+
+spec fn paid_to(payments: [Payment], party: Int) -> Int {
+  payments.sum(payment => if payment.debt.creditor == party { payment.paid } else { 0 })
+}
+
+spec fn adds_up(book: Book, payments: [Payment], accounts: [Account]) -> Bool {
+  accounts.size == book.parties.size and every party, account in accounts {
+    account.cash == book.parties[party].cash
+      and account.pays == paid_by(payments, party)
+      and account.receives == paid_to(payments, party)
+  }
+}
+
+fn add_up(book: Book, payments: [Payment]) -> List<Account> {
+  claim adds_up(book, payments, result)
+
+  var accounts = book.parties.map(party => Account { cash: party.cash, receives: 0, pays: 0 })
+  for payment in payments {
+    accounts[payment.debt.debtor].pays += payment.paid
+    accounts[payment.debt.creditor].receives += payment.paid
+  }
+
+  accounts
+}
+
+// Less than a cent from an exact amount.
+spec fn is_near(shares: Shares, cents: Int, exact: Int) -> Bool {
+  -shares.scale() < cents * shares.scale() - exact < shares.scale()
+}
+
+// Each payment is near the exact one, and so is what each party pays in all, and what it keeps.
+spec fn stays_close(exact: Settlement, payments: [Payment], accounts: [Account]) -> Bool {
+  shares = exact.shares
+  every payment in payments { is_near(shares, payment.paid, shares.paid_on(payment.debt)) }
+    and every party, account in accounts {
+      pays = shares.paid_by(exact.book.debts, party)
+      keeps = account.cash + account.receives - account.pays
+      is_near(shares, account.pays, pays)
+        and is_near(shares, keeps, shares.funds(exact.book, party) - pays)
+    }
+}
+
+fn is_close(exact: Settlement, payments: [Payment], accounts: [Account]) -> Bool {
+  require accounts.size == exact.book.parties.size
+  claim result == stays_close(exact, payments, accounts)
+
+  shares = exact.shares
+  for payment in payments {
+    if not is_within_a_cent(shares, payment.paid, shares.payment(payment.debt)) { return false }
+  }
+
+  for party, totals in shares.totals(exact.book) {
+    account = accounts[party]
+    cash = shares.denominator.mul_int(exact.book.parties[party].cash)
+    keeps = cash.add(totals.receives).sub(totals.pays)
+    if not is_within_a_cent(shares, account.pays, totals.pays) { return false }
+    if not is_within_a_cent(shares, account.keeps(), keeps) { return false }
+  }
+
+  true
+}
+
+fn is_within_a_cent(shares: Shares, cents: Int, exact: Integer) -> Bool {
+  claim result == is_near(shares, cents, exact.value())
+
+  shares.denominator.mul_int(cents).sub(exact).abs().compare(shares.denominator) < 0
+}
+
+// Rounding can't make anyone overpay a debt, or underpay one that it can pay in full.
+pub proof fn each_payment_is_fair(plan: Plan, at: Int) {
+  require 0 <= at < plan.payments.size
+
+  spec payment = plan.payments[at]
+  claim payment.paid <= payment.debt.amount
+  claim if plan.exact.standing(payment.debt.debtor) is :pays_in_full {
+    payment.paid == payment.debt.amount
+  }
+
+  prove payment.debt == plan.exact.book.debts[at]
+}
+
+// Rounding can't ask anyone for more than they have and receive, or leave a short party with money.
+pub proof fn each_party_can_pay(plan: Plan, party: Size) {
+  require party < plan.accounts.size
+
+  spec keeps = plan.exact.book.parties[party].cash
+    + paid_to(plan.payments, party)
+    - paid_by(plan.payments, party)
+  claim keeps >= 0
+  claim if plan.exact.standing(party) is not :pays_in_full { keeps == 0 }
+
+  clearing.keeps_the_promises(plan.exact.book, plan.exact.shares, party)
+}
+
+// The parties end with as much money between them as they began with.
+pub proof fn no_money_is_made_or_lost(plan: Plan) {
+  claim plan.accounts.sum(account => account.cash + account.receives - account.pays)
+    == plan.exact.book.parties.sum(party => party.cash)
+
+  prove every at, payment in plan.payments { payment.debt == plan.exact.book.debts[at] }
+
+  first_accounts_balance(plan, plan.accounts.size)
+  sum_bounds(plan.payments, payment => net_into_first(payment, plan.accounts.size), 0, 0)
+}
