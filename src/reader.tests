@@ -1,0 +1,73 @@
+import random
+import ./samples { Sketch, book_of, party_count }
+
+test "a file may have comments, loose spacing and names in any case" {
+  file = "\u{feff}# Agreed on Monday\r\n\r\n"
+    + "  Studio 54   owes\tCAFÉ 1,000  # the deposit\r\n"
+    + "Studio 54 has 0.50\r"
+    + "studio 54 owes Café 20\n"
+    + "Café has 0\n"
+    + "#1 Who Has Cake has 3"
+  expect read_book(file) == Book {
+    parties: [
+      Party { name: "#1 Who Has Cake", cash: 300 },
+      Party { name: "Café", cash: 0 },
+      Party { name: "Studio 54", cash: 50 },
+    ],
+    debts: [Debt { debtor: 2, creditor: 1, amount: 102_000 }],
+  }
+}
+
+fn problem_in(third_line: [u8]) -> Problem? {
+  _ = read_book(concat(["Ann has 1\r\nBo has 2\n", third_line])) catch mistake {
+    return if mistake.line == 3 { mistake.problem } else { none }
+  }
+
+  none
+}
+
+test problem_in {
+  "Ann owes Bo 5"                         => none
+  "Ann"                                   => :not_a_statement
+  "#note"                                 => :not_a_statement
+  "Ann pays Bo 5"                         => :not_a_statement
+  "Ann owes 5"                            => :not_a_statement
+  "Ann owes Bo"                           => :not_a_statement
+  "owes Bo 5"                             => :not_a_statement
+  "Cy has 1 200"                          => :not_a_statement
+  "Ann owes Bo owes Ann 5"                => :not_a_statement
+  "Ann owes Bo -5"                        => :bad_amount("-5")
+  "Ann owes Bo 1 200"                     => :unknown_party("Bo 1")
+  "Anne owes Bo 5"                        => :unknown_party("Anne")
+  "Ann owes ann 5"                        => :owes_itself("Ann")
+  "ANN has 1"                             => :second_cash_line("ANN")
+  "C\u{1b}y has 1"                        => :control_character
+  "Ann owes Bo 92,233,720,368,547,755.07" => none
+  "Ann owes Bo 92,233,720,368,547,755.08" => :too_much_money
+  "Cy has 100000000000000000000"          => :too_much_money
+}
+
+expect problem_in([0xff]) == :not_utf8
+
+test "every line counts, in any order" (sketch: Sketch, seed: u64) {
+  written = sketch.book()
+  var lines = written.parties.map(party => "{party.name} has {money.show(party.cash)}")
+  for debt in written.debts {
+    lines.push("P{debt.debtor} owes P{debt.creditor} {money.show(debt.amount)}")
+  }
+
+  var rng = random.new(seed)
+  rng.shuffle(edit lines)
+
+  var merged = List<(Int, Int, Int)>()
+  for debtor in 0..party_count {
+    for creditor in 0..party_count {
+      debts = written.debts.filter(debt => debt.debtor == debtor and debt.creditor == creditor)
+      if not debts.is_empty() {
+        merged.push((debtor, creditor, debts.sum(debt => debt.amount)))
+      }
+    }
+  }
+
+  expect read_book(lines.join("\n")) == book_of(written.parties.map(party => party.cash), merged)
+}
