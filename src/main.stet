@@ -1,4 +1,4 @@
-// settle FILE
+// settle [--exact] FILE
 //
 // Reads the cash and debts of a canceled event, and prints a proposed settlement.
 import cli
@@ -11,7 +11,10 @@ import ./settlement
 
 // Proposes a settlement of debts that not everyone can pay in full. Each line of FILE is either
 // "NAME has AMOUNT" or "NAME owes NAME AMOUNT". Use - for standard input.
-data Options { file: cli.FileOrDash }
+data Options {
+  file: cli.FileOrDash,
+  exact: Bool,  // also print the exact fraction that each short party pays
+}
 
 Options is cli.Cli { file as "FILE" }
 
@@ -28,7 +31,7 @@ fn main() -> u8 {
 
   if book.parties.is_empty() { return stop(mistake_in_file, "the file names no parties") }
 
-  text = report.render(plan.propose(settlement.settle(book)))
+  text = report.render(plan.propose(settlement.settle(book)), options.exact)
   io.with_stdout(add => add(text)) catch e {
     return stop(lost_output, "the output is incomplete: {e}")
   }

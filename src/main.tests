@@ -60,6 +60,23 @@ test "a party that's short by less than a cent is still listed, below 100%" with
   })
 }
 
+test "--exact adds each short party's share in lowest terms" with scenarios {
+  input = "Ann has 1\nBo has 0\nCy has 0\nDi has 0\nAnn owes Bo 3\nBo owes Cy 2.50\nDi owes Cy 1\n"
+  shares = """
+
+    Exact shares (everyone else pays in full)
+      Party  Fraction of each claim
+      Ann    1/3
+      Bo     2/5
+      Di     0/1
+
+    """
+  with_tool(() => {
+    expect run_command("--exact -", input: input).stdout
+      == run_command("-", input: input).stdout + shares
+  })
+}
+
 test "a mistake is reported, and no settlement is printed" with scenarios {
   with_tool(() => {
     expect run_command("-", input: "Ann has 5\nAnn owes Bo 3\n") == CommandResult {

@@ -1,4 +1,5 @@
 // Lays out the proposed settlement for the planner.
+import big { Nat }
 import unicode
 import ./money { show }
 import ./plan { Plan }
@@ -6,14 +7,16 @@ import ./settlement { Settlement, Standing }
 
 type Percent = Decimal(2)
 
-pub fn render(plan: Plan) -> Text {
-  sections = [
+pub fn render(plan: Plan, with_exact_shares: Bool) -> Text {
+  var sections: List<Text> = [
     summary(plan),
     payments(plan),
     parties(plan),
     short_on_their_own(plan),
     dragged_down(plan),
   ]
+  if with_exact_shares { sections.push(exact_shares(plan)) }
+
   sections.join("\n")
 }
 
@@ -89,6 +92,24 @@ fn dragged_down(plan: Plan) -> Text {
   section(title, [:party, :owes, :share, :unpaid, :round, :underpaid_by], rows)
 }
 
+fn exact_shares(plan: Plan) -> Text {
+  shares = plan.exact.shares
+  var rows = List<List<Text>>()
+  for party, numerator in shares.numerators {
+    if plan.exact.standing(party) == :pays_in_full { continue }
+    rows.push([name(plan, party), lowest_terms(numerator.magnitude, shares.denominator.magnitude)])
+  }
+
+  section("Exact shares (everyone else pays in full)", [:party, :fraction], rows)
+}
+
+fn lowest_terms(numerator: Nat, denominator: Nat) -> Text {
+  common = numerator.gcd(denominator)
+  top = numerator.div_rem(common) else panic("the denominator is positive")
+  bottom = denominator.div_rem(common) else panic("the denominator is positive")
+  "{top.quotient}/{bottom.quotient}"
+}
+
 fn name(plan: Plan, party: Size) -> Text { plan.exact.book.parties[party].name }
 
 fn standing_as(exact: Settlement, standing: Standing) -> List<Int> {
@@ -122,23 +143,24 @@ fn short_debtors(plan: Plan, creditor: Size) -> List<Text> {
   debts.map(debt => name(plan, debt.debtor))
 }
 
-table Column   | heading: Str   | align: unicode.Align {
-  party        | "Party"        | :left
-  from         | "From"         | :left
-  to           | "To"           | :left
-  owed         | "Owed"         | :right
-  paid         | "Paid"         | :right
-  unpaid       | "Unpaid"       | :right
-  cash         | "Cash"         | :right
-  receives     | "Receives"     | :right
-  pays         | "Pays"         | :right
-  net          | "Net"          | :right
-  keeps        | "Keeps"        | :right
-  owes         | "Owes"         | :right
-  share        | "Share paid"   | :right
-  own_gap      | "Own gap"      | :right
-  round        | "Round"        | :right
-  underpaid_by | "Underpaid by" | :left
+table Column   | heading: Str             | align: unicode.Align {
+  party        | "Party"                  | :left
+  from         | "From"                   | :left
+  to           | "To"                     | :left
+  owed         | "Owed"                   | :right
+  paid         | "Paid"                   | :right
+  unpaid       | "Unpaid"                 | :right
+  cash         | "Cash"                   | :right
+  receives     | "Receives"               | :right
+  pays         | "Pays"                   | :right
+  net          | "Net"                    | :right
+  keeps        | "Keeps"                  | :right
+  owes         | "Owes"                   | :right
+  share        | "Share paid"             | :right
+  own_gap      | "Own gap"                | :right
+  round        | "Round"                  | :right
+  fraction     | "Fraction of each claim" | :left
+  underpaid_by | "Underpaid by"           | :left
 }
 
 fn section(title: Str, columns: [Column], rows: [List<Text>]) -> Text {
