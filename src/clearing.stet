@@ -147,9 +147,4 @@ pub proof fn receives_no_more_than_it_is_owed(book: Book, shares: Shares, party:
     debt => if debt.creditor == party { debt.amount } else { 0 },
     debt => if debt.creditor == party { debt.amount * shares.scale() } else { 0 },
   )
-  sum_le(
-    book.debts,
-    debt => if debt.creditor == party { shares.paid_on(debt) } else { 0 },
-    debt => if debt.creditor == party { debt.amount * shares.scale() } else { 0 },
-  )
 }

@@ -121,8 +121,6 @@ pub proof fn each_payment_is_fair(plan: Plan, at: Int) {
   claim if plan.exact.standing(payment.debt.debtor) is :pays_in_full {
     payment.paid == payment.debt.amount
   }
-
-  prove payment.debt == plan.exact.book.debts[at]
 }
 
 // Rounding can't ask anyone for more than they have and receive, or leave a short party with money.
@@ -142,8 +140,6 @@ pub proof fn each_party_can_pay(plan: Plan, party: Size) {
 pub proof fn no_money_is_made_or_lost(plan: Plan) {
   claim plan.accounts.sum(account => account.cash + account.receives - account.pays)
     == plan.exact.book.parties.sum(party => party.cash)
-
-  prove every at, payment in plan.payments { payment.debt == plan.exact.book.debts[at] }
 
   first_accounts_balance(plan, plan.accounts.size)
   sum_bounds(plan.payments, payment => net_into_first(payment, plan.accounts.size), 0, 0)

@@ -128,7 +128,6 @@ proof fn nothing_leaks(book: Book, ours: Shares, other: Shares) {
     debt => net_extra(ours, other, debt, book.parties.size),
     debt => leak(ours, other, debt),
   )
-  prove every debt in book.debts { leak(ours, other, debt) >= 0 }
 }
 
 proof fn pays_no_extra(book: Book, ours: Shares, other: Shares, distances: [Size], party: Int) {
@@ -140,7 +139,6 @@ proof fn pays_no_extra(book: Book, ours: Shares, other: Shares, distances: [Size
   if book.debts.first_where(debt => is_way_out(debt, party, distances)) is some(way_out) {
     pays_no_extra(book, ours, other, distances, way_out.creditor)
     nothing_leaks(book, ours, other)
-    prove leak(ours, other, way_out) == 0
   }
 }
 
