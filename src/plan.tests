@@ -10,6 +10,13 @@ test "the check rejects a rounding that moves a payment or a total by a cent" {
   expect checked(exact, [2, 0, 0]) is none
 }
 
+test "the check rejects a rounding that gives one creditor all the odd cents" {
+  // Each exact payment is half a cent.
+  exact = settle(book_of([1, 1, 0, 0], [(0, 2, 5), (0, 3, 5), (1, 2, 5), (1, 3, 5)]))
+  expect checked(exact, [1, 0, 0, 1]) is not none
+  expect checked(exact, [1, 0, 1, 0]) is none
+}
+
 // Replays the payments on plain purses.
 fn expect_payable(book: Book) {
   plan = propose(settle(book))
