@@ -13,3 +13,13 @@
 5. A party is called short on its own only if it couldn't pay even with all that it's owed. Any other short party is called dragged down.
 6. Rounding to cents moves no payment by a whole cent, makes or loses no money, and still keeps rules 1 and 2.
 7. No line of the planner's file is skipped or guessed at. A mistake is reported with its line, and no settlement is printed.
+
+## Other rules
+- Names that differ only in case or spacing are the same party, which is shown as its `has` line spells it. A name can't include the lower-case words `has` or `owes`, and a line can't have control characters outside its comment.
+- Several lines with the same debtor and creditor add up to one debt. A debt of 0 is allowed, and a debt to oneself isn't.
+- Commas in an amount must separate thousands, so `12,50` and `1.200` are refused.
+- All the cash and debts in a file may add up to at most 92,233,720,368,547,758.07.
+- A file that names no parties is a mistake. Only one mistake is reported in a run.
+- Tables are sorted by name, and those dragged down by round first. The order of the file's lines changes nothing.
+- Each payment goes to the nearest cent, unless that would move a party's total by a whole cent. Then the payments that add the least error go the other way.
+- Who is short is decided by the exact settlement, so a party that's short by less than a cent is listed even if its payments round up to all that it owes. The share paid is rounded down, and so never shows as 100.00%.
