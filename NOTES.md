@@ -16,6 +16,7 @@
 
 ## Other rules
 - Names that differ only in case or spacing are the same party, which is shown as its `has` line spells it. A name can't include the lower-case words `has` or `owes`, and a line can't have control characters outside its comment.
+- A line ends at LF, CR LF or CR. Any other line break (U+000B, U+000C, U+0085, U+2028 or U+2029) is a mistake, even in a comment, since editors disagree on whether it begins a new line.
 - Several lines with the same debtor and creditor add up to one debt. A debt of 0 is allowed, and a debt to oneself isn't.
 - Commas in an amount must separate thousands, so `12,50` and `1.200` are refused.
 - All the cash and debts in a file may add up to at most 92,233,720,368,547,758.07.

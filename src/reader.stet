@@ -6,6 +6,7 @@ import ./money
 pub type Problem =
   | not_utf8
   | control_character
+  | unusual_line_break
   | not_a_statement
   | bad_amount(Text)
   | too_much_money
@@ -19,6 +20,7 @@ pub fn Problem.message(self) -> Text {
   match self {
     :not_utf8 => "this isn't UTF-8 text"
     :control_character => "this has a control character in it"
+    :unusual_line_break => "this has an unusual line break in it. Replace it with an ordinary one"
     :not_a_statement => "expected \"NAME has AMOUNT\" or \"NAME owes NAME AMOUNT\""
     :bad_amount(word) => "expected an amount such as 1250 or 1,250.50, but found \"{word}\""
     :too_much_money => "the amounts add up to more than {money.show(Int.max_value())}"
@@ -57,6 +59,8 @@ fn read_statements(file: [u8]) -> List<Statement> {
 // Returns none for a line that's blank or only a comment.
 fn read_statement(line: Int, bytes: [u8]) -> Statement? {
   text = bytes.utf8() else fail Problem.not_utf8
+  if text.chars.any(is_unusual_line_break) { fail Problem.unusual_line_break }
+
   var words = unicode.words(text)
 
   // A # has to stand alone to begin a comment, or the debts of "#1 Catering" would be skipped.
@@ -83,6 +87,12 @@ fn read_statement(line: Int, bytes: [u8]) -> Statement? {
 
   creditor: Text? = if is_debt { object.join(" ") } else { none }
   Statement { line, party: subject.join(" "), creditor, amount }
+}
+
+// Some editors begin a new line at these and others don't, so there's no telling whether what
+// follows one is still part of a comment.
+fn is_unusual_line_break(c: Char) -> Bool {
+  c is '\u{b}' | '\u{c}' | '\u{85}' | '\u{2028}' | '\u{2029}'
 }
 
 fn is_verb(word: Str) -> Bool { word == "has" or word == "owes" }

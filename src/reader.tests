@@ -49,6 +49,12 @@ test problem_in {
 
 expect problem_in([0xff]) == :not_utf8
 
+test "an unusual line break can't hide a debt in a comment, or join two lines" {
+  line_break = each("\u{b}", "\u{c}", "\u{85}", "\u{2028}", "\u{2029}")
+  before = each("# Agreed", "Cy has 1  # in cash", "Mary")
+  expect problem_in("{before}{line_break}Ann owes Bo 5") == :unusual_line_break
+}
+
 test "every line counts, in any order" (sketch: Sketch, seed: u64) {
   written = sketch.book()
   var lines = written.parties.map(party => "{party.name} has {money.show(party.cash)}")

@@ -16,6 +16,8 @@ expect_mistake() { expect_failure "Ann has 5\n$1\n" out 1 "line 2: $2"; }
 
 expect_mistake 'Caf\351 has 1' "this isn't UTF-8 text"
 expect_mistake 'Bo\033 has 1' 'this has a control character in it'
+expect_mistake '# Agreed\342\200\250Ann owes Bo 1' \
+  'this has an unusual line break in it. Replace it with an ordinary one'
 expect_mistake 'Ann pays Bo 1' 'expected "NAME has AMOUNT" or "NAME owes NAME AMOUNT"'
 expect_mistake 'Bo has 12,50' 'expected an amount such as 1250 or 1,250.50, but found "12,50"'
 expect_mistake 'Bo has 92233720368547758' 'the amounts add up to more than 92,233,720,368,547,758.07'
