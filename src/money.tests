@@ -16,6 +16,7 @@ expect parse("92,233,720,368,547,758.08") fails :too_large
 test show {
   7        => "0.07"
   125_050  => "1,250.50"
+  -7       => "-0.07"
   -100_000 => "-1,000.00"
 }
 
