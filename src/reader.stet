@@ -1,37 +1,10 @@
 // Reads the planner's file, in which each line is `NAME has AMOUNT` or `NAME owes NAME AMOUNT`.
 import unicode
 import ./book { Book, Cents, Debt, Party }
-import ./money
-
-pub type Problem =
-  | not_utf8
-  | control_character
-  | unusual_line_break
-  | not_a_statement
-  | bad_amount(Text)
-  | too_much_money
-  | second_cash_line(Text)
-  | unknown_party(Text)
-  | owes_itself(Text)
+import ./problem { Problem }
+import ./statement { Statement, is_blank, read_statement }
 
 pub data Mistake { line: Int, problem: Problem }
-
-pub fn Problem.message(self) -> Text {
-  match self {
-    :not_utf8 => "this isn't UTF-8 text"
-    :control_character => "this has a control character in it"
-    :unusual_line_break => "this has an unusual line break in it. Replace it with an ordinary one"
-    :not_a_statement => "expected \"NAME has AMOUNT\" or \"NAME owes NAME AMOUNT\""
-    :bad_amount(word) => "expected an amount such as 1250 or 1,250.50, but found \"{word}\""
-    :too_much_money => "the amounts add up to more than {money.show(Int.max_value())}"
-    :second_cash_line(name) => "an earlier line already says what {name} has"
-    :unknown_party(name) => "no line says what {name} has. Check the name, or add \"{name} has 0\""
-    :owes_itself(name) => "{name} can't owe itself"
-  }
-}
-
-// A line with no creditor gives a party's cash.
-data Statement { line: Int, party: Text, creditor: Text?, amount: Cents }
 
 // The parties and debts are sorted by name, so that the order of the lines can't decide who gets an
 // odd cent.
@@ -42,10 +15,31 @@ pub fn read_book(file: [u8]) -> Book {
   Book { parties, debts }
 }
 
+// Each line is either blank, or is read as one statement that says what the line does.
+spec fn are_read_from(statements: [Statement], lines: [[u8]]) -> Bool {
+  every statement in statements {
+    1 <= statement.line <= lines.size and statement.is_written_in(lines[statement.line - 1])
+  }
+    and every at in 1..statements.size { statements[at - 1].line < statements[at].line }
+    and every index, bytes in lines {
+      is_blank(bytes) or any statement in statements { statement.line == index + 1 }
+    }
+}
+
+// A line ends at LF, CR LF or CR.
+spec fn lines_of(file: [u8]) -> [[u8]] {
+  (file.strip_prefix("\u{feff}") else file).replace("\r\n", "\n").replace("\r", "\n").parts('\n')
+}
+
 fn read_statements(file: [u8]) -> List<Statement> {
+  claim if succeeds { are_read_from(result, lines_of(file)) }
+
   contents = (file.strip_prefix("\u{feff}") else file).replace("\r\n", "\n").replace("\r", "\n")
+  lines = contents.split('\n').list()
   var statements = List<Statement>(), total = 0
-  for index, bytes in contents.split('\n').list() {
+  for index, bytes in lines {
+    invariant are_read_from(statements, lines[..index])
+
     line = index + 1
     found = read_statement(line, bytes) catch problem { fail Mistake { line, problem } }
     statement = found else continue
@@ -55,47 +49,6 @@ fn read_statements(file: [u8]) -> List<Statement> {
 
   statements
 }
-
-// Returns none for a line that's blank or only a comment.
-fn read_statement(line: Int, bytes: [u8]) -> Statement? {
-  text = bytes.utf8() else fail Problem.not_utf8
-  if text.chars.any(is_unusual_line_break) { fail Problem.unusual_line_break }
-
-  var words = unicode.words(text)
-
-  // A # has to stand alone to begin a comment, or the debts of "#1 Catering" would be skipped.
-  if words.find("#") is some(at) { words.truncate(at) }
-  if words.any(word => word.chars.any(c => c.is_unsafe_to_print())) {
-    fail Problem.control_character
-  }
-
-  last = try words.pop()
-  verb = words.find_where(is_verb) else fail Problem.not_a_statement
-  subject = words[..verb]
-  object = words[verb + 1..]
-  is_debt = words[verb] == "owes"
-  if subject.is_empty() or object.any(is_verb) or is_debt == object.is_empty() {
-    fail Problem.not_a_statement
-  }
-
-  amount = money.parse(last) catch e {
-    match e {
-      :malformed => fail Problem.bad_amount(last)
-      :too_large => fail Problem.too_much_money
-    }
-  }
-
-  creditor: Text? = if is_debt { object.join(" ") } else { none }
-  Statement { line, party: subject.join(" "), creditor, amount }
-}
-
-// Some editors begin a new line at these and others don't, so there's no telling whether what
-// follows one is still part of a comment.
-fn is_unusual_line_break(c: Char) -> Bool {
-  c is '\u{b}' | '\u{c}' | '\u{85}' | '\u{2028}' | '\u{2029}'
-}
-
-fn is_verb(word: Str) -> Bool { word == "has" or word == "owes" }
 
 fn gather_parties(statements: [Statement]) -> List<Party> {
   var parties = List<Party>(), seen = Set<Text>()

@@ -1,4 +1,5 @@
 import random
+import ./money
 import ./samples { Sketch, book_of, party_count }
 
 test "a file may have comments, loose spacing and names in any case" {

@@ -1,0 +1,103 @@
+// One line of the planner's file, which is `NAME has AMOUNT` or `NAME owes NAME AMOUNT`.
+import unicode
+import ./book { Cents }
+import ./money
+import ./problem { Problem }
+
+// A line with no creditor gives a party's cash.
+pub data Statement { line: Int, party: Text, creditor: Text?, amount: Cents }
+
+// The line has nothing but spaces and a comment.
+pub spec fn is_blank(bytes: [u8]) -> Bool {
+  bytes.utf8() is some(text) and is_one_line(text) and words_of(text).is_empty()
+}
+
+pub spec fn Statement.is_written_in(self, bytes: [u8]) -> Bool {
+  bytes.utf8() is some(text) and is_one_line(text) and @is_spelled_by(words_of(text))
+}
+
+// Every word is part of a name, or is the verb or the amount.
+spec fn Statement.is_spelled_by(self, words: [Str]) -> Bool {
+  last = words.size - 1
+  last >= 2
+    and money.is_amount(words[last])
+    and @amount == money.cents_in(words[last])
+    and any verb in 1..last {
+      @party == words[..verb].join(" ") and match @creditor {
+        none => words[verb] == "has" and verb == last - 1
+        some(creditor) =>
+          words[verb] == "owes" and verb < last - 1 and creditor == words[verb + 1..last].join(" ")
+      }
+    }
+}
+
+// No name has a verb or a control character in it.
+spec fn has_plain_names(bytes: [u8]) -> Bool {
+  bytes.utf8() is some(text) and every at, word in words_of(text) {
+    not word.chars.any(c => c.is_unsafe_to_print())
+      and if word == "has" or word == "owes" {
+        every earlier in words_of(text)[..at] { earlier != "has" and earlier != "owes" }
+      }
+  }
+}
+
+// Returns none for a line that's blank or only a comment.
+pub fn read_statement(line: Int, bytes: [u8]) -> Statement? {
+  claim if succeeds {
+    match result {
+      none => is_blank(bytes)
+      some(statement) => statement.line == line and statement.is_written_in(bytes)
+    }
+  }
+
+  claim if is_blank(bytes) { succeeds }
+  claim every written: Statement {
+    if written.is_written_in(bytes) and has_plain_names(bytes) { succeeds }
+  }
+
+  text = bytes.utf8() else fail Problem.not_utf8
+  if not is_one_line(text) { fail Problem.unusual_line_break }
+
+  var words = words_of(text)
+  if words.any(word => word.chars.any(c => c.is_unsafe_to_print())) {
+    fail Problem.control_character
+  }
+
+  last = try words.pop()
+  verb = words.find_where(is_verb) else fail Problem.not_a_statement
+  subject = words[..verb]
+  object = words[verb + 1..]
+  is_debt = words[verb] == "owes"
+  if subject.is_empty() or object.any(is_verb) or is_debt == object.is_empty() {
+    fail Problem.not_a_statement
+  }
+
+  amount = money.parse(last) catch e {
+    match e {
+      :malformed => fail Problem.bad_amount(last)
+      :too_large => fail Problem.too_much_money
+    }
+  }
+
+  creditor: Text? = if is_debt { object.join(" ") } else { none }
+  Statement { line, party: subject.join(" "), creditor, amount }
+}
+
+// Some editors begin a new line at these characters and others don't, so there's no telling whether
+// what follows one is still part of a comment.
+fn is_one_line(text: Str) -> Bool {
+  not text.chars.any(c => c is '\u{b}' | '\u{c}' | '\u{85}' | '\u{2028}' | '\u{2029}')
+}
+
+// The words before any comment. A # has to stand alone to begin one, or the debts of "#1 Catering"
+// would be skipped.
+fn words_of(text: Str) -> List<Str> {
+  claim result.is_prefix_of(unicode.words(text)) and not result.has("#")
+  claim result.size == unicode.words(text).size or unicode.words(text)[result.size] == "#"
+
+  var words = unicode.words(text)
+  if words.find("#") is some(at) { words.truncate(at) }
+  words
+}
+
+fn is_verb(word: Str) -> Bool { word == "has" or word == "owes" }
