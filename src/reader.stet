@@ -9,6 +9,13 @@ pub data Mistake { line: Int, problem: Problem }
 // The parties and debts are sorted by name, so that the order of the lines can't decide who gets an
 // odd cent.
 pub fn read_book(file: [u8]) -> Book {
+  claim if succeeds {
+    statements = read_statements(file)
+    are_read_from(statements, lines_of(file))
+      and has_the_cash(result.parties, statements)
+      and has_the_debts(result.debts, result.parties, statements)
+  }
+
   statements = read_statements(file)
   parties = gather_parties(statements)
   debts = gather_debts(statements, parties)
@@ -50,9 +57,33 @@ fn read_statements(file: [u8]) -> List<Statement> {
   statements
 }
 
+// There's one party for each `has` line, with its name and cash, and no two have the same name.
+spec fn has_the_cash(parties: [Party], statements: [Statement]) -> Bool {
+  is_permutation(parties, statements
+      .filter(each => each.creditor is none)
+      .map(each => Party { name: each.party, cash: each.amount }))
+    and every b in 0..parties.size {
+      every a in 0..b {
+        unicode.name_key(parties[a].name) < unicode.name_key(parties[b].name)
+      }
+    }
+}
+
 fn gather_parties(statements: [Statement]) -> List<Party> {
+  claim if succeeds { has_the_cash(result, statements) }
+
   var parties = List<Party>(), seen = Set<Text>()
-  for statement in statements {
+  for at, statement in statements {
+    invariant parties == statements[..at]
+      .filter(each => each.creditor is none)
+      .map(each => Party { name: each.party, cash: each.amount })
+    invariant every party in parties { seen.has(unicode.name_key(party.name)) }
+    invariant every b in 0..parties.size {
+      every a in 0..b {
+        unicode.name_key(parties[a].name) != unicode.name_key(parties[b].name)
+      }
+    }
+
     if statement.creditor is not none { continue }
     if not seen.add(unicode.name_key(statement.party)) {
       fail Mistake { line: statement.line, problem: :second_cash_line(statement.party) }
@@ -64,13 +95,65 @@ fn gather_parties(statements: [Statement]) -> List<Party> {
   parties.sorted_by(party => unicode.name_key(party.name))
 }
 
+// The line says that this debtor owes this creditor.
+spec fn is_between(statement: Statement, parties: [Party], debtor: Int, creditor: Int) -> Bool {
+  0 <= debtor < parties.size
+    and 0 <= creditor < parties.size
+    and statement.creditor is some(name)
+    and unicode.name_key(statement.party) == unicode.name_key(parties[debtor].name)
+    and unicode.name_key(name) == unicode.name_key(parties[creditor].name)
+}
+
+spec fn total_between(
+  statements: [Statement],
+  parties: [Party],
+  debtor: Int,
+  creditor: Int,
+) -> Int {
+  statements.sum(each => if is_between(each, parties, debtor, creditor) { each.amount } else { 0 })
+}
+
+// Every `owes` line is in a debt, each debt is the total of its lines, and none is there twice.
+spec fn has_the_debts(debts: [Debt], parties: [Party], statements: [Statement]) -> Bool {
+  every statement in statements {
+    statement.creditor is none
+      or any debt in debts { is_between(statement, parties, debt.debtor, debt.creditor) }
+  }
+    and every debt in debts {
+      debt.amount == total_between(statements, parties, debt.debtor, debt.creditor)
+    }
+    and every b in 0..debts.size {
+      every a in 0..b {
+        (debts[a].debtor, debts[a].creditor) < (debts[b].debtor, debts[b].creditor)
+      }
+    }
+}
+
 // Lines with the same debtor and creditor add up to one debt.
 fn gather_debts(statements: [Statement], parties: [Party]) -> List<Debt> {
+  proved require has_the_cash(parties, statements)
+  claim if succeeds { has_the_debts(result, parties, statements) }
+
   var numbers = Map<Text, Size>()
-  for number, party in parties { numbers[unicode.name_key(party.name)] = number }
+  for number, party in parties {
+    invariant every key, found in numbers {
+      found < number and unicode.name_key(parties[found].name) == key
+    }
+
+    numbers[unicode.name_key(party.name)] = number
+  }
 
   var amounts = Map<(Size, Size), Cents>()
-  for statement in statements {
+  for at, statement in statements {
+    invariant every pair: (Size, Size) {
+      (amounts.get(pair) else 0) == total_between(statements[..at], parties, pair.0, pair.1)
+    }
+
+    invariant every earlier in statements[..at] {
+      earlier.creditor is none
+        or any pair, _ in amounts { is_between(earlier, parties, pair.0, pair.1) }
+    }
+
     creditor_name = statement.creditor else continue
     line = statement.line
     debtor = look_up(numbers, statement.party, line)

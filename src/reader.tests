@@ -78,3 +78,33 @@ test "every line counts, in any order" (sketch: Sketch, seed: u64) {
 
   expect read_book(lines.join("\n")) == book_of(written.parties.map(party => party.cash), merged)
 }
+
+table Filler | text: Str                                 | cents: Int {
+  blank      | " \t"                                     | 0
+  comment    | "# Ann owes Bo 7"                         | 0
+  debt       | "Ann owes Bo 1"                           | 100
+  loose_debt | "\u{a0}ANN  owes\tbo 0.5 # Bo owes Ann 3" | 50
+}
+
+table Ending | text: Str {
+  lf         | "\n"
+  cr_lf      | "\r\n"
+  cr         | "\r"
+}
+
+test "with any line endings, comments don't count and a mistake has the right line" (
+  lines: List<(Filler, Ending)>,
+) {
+  file = "Ann has 1\nBo has 2\n"
+    + lines.map(((filler, ending)) => Text(filler.text) + ending.text).join("")
+  book = read_book(file)
+  expect book.debts.sum(debt => debt.amount) == lines.sum(((filler, _)) => filler.cents)
+
+  wrong = each("Ann", "Bo has 3", "Ann owes Cy 1", "Bo owes BO 1", "Cy has 92233720368547758")
+  _ = read_book("{file}{wrong}\nDi has 0") catch mistake {
+    expect mistake.line == lines.size + 3
+    return
+  }
+
+  panic("the mistake is reported")
+}
