@@ -1,4 +1,5 @@
 // A slow model of the spec for small books. It uses Cramer's rule, and none of the program's code.
+import big { Integer }
 import ./book { Book }
 
 // Party p pays `tops[p] / bottom` of each of its debts.
@@ -88,4 +89,51 @@ pub fn rounds(book: Book) -> List<Int?> {
   }
 
   found
+}
+
+// The affordable settlement that pays the most.
+pub fn settlement(book: Book) -> Fractions {
+  all = affordable_settlements(book)
+  most = all.first_where(ours => all.all(other => pays_at_least(ours, other)))
+  most else panic("one settlement pays the most")
+}
+
+fn pays_at_least(ours: Fractions, other: Fractions) -> Bool {
+  every party, top in ours.tops {
+    product(top, other.bottom).compare(product(other.tops[party], ours.bottom)) >= 0
+  }
+}
+
+fn product(a: i128, b: i128) -> Integer { Integer.from_i128(a).mul(Integer.from_i128(b)) }
+
+// How far the payments are from the exact ones in all, times `bottom`. It's none if a payment, or
+// what a party pays in all or keeps, is off by a whole cent.
+pub fn rounding_error(book: Book, paid: Fractions, payments: [Int]) -> i128? {
+  var total: i128 = 0
+  var pays = List<i128>.filled(book.parties.size, 0)
+  var keeps = List<i128>.filled(book.parties.size, 0)
+  for at, debt in book.debts {
+    error = paid.bottom * payments[at] - paid.tops[debt.debtor] * debt.amount
+    if error.abs() >= paid.bottom { return none }
+    total += error.abs()
+    pays[debt.debtor] += error
+    keeps[debt.debtor] -= error
+    keeps[debt.creditor] += error
+  }
+
+  if (pays + keeps).any(error => error.abs() >= paid.bottom) { none } else { total }
+}
+
+// Tries rounding every set of the payments up, and the rest down.
+pub fn least_rounding_error(book: Book, paid: Fractions) -> i128 {
+  var roundings: List<List<Int>> = [[]]
+  for debt in book.debts {
+    exact = paid.tops[debt.debtor] * debt.amount
+    down = Int(exact / paid.bottom)
+    choices: List<Int> = if exact % paid.bottom == 0 { [down] } else { [down, down + 1] }
+    roundings = roundings.flat_map(earlier => choices.map(cents => earlier + [cents]))
+  }
+
+  errors = roundings.filter_map(payments => rounding_error(book, paid, payments))
+  errors.min() else panic("some rounding stays close")
 }

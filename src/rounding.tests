@@ -1,4 +1,7 @@
-import ./samples { book_of }
+import random
+import ./book { Book }
+import ./model
+import ./samples { Sketch, book_of, party_count, tangled_book }
 
 fn rounded(cash: [Cents], debts: [(Int, Int, Int)]) -> List<Cents> {
   round_payments(settlement.settle(book_of(cash, debts)))
@@ -29,4 +32,35 @@ test "the largest total doesn't overflow" {
   third = Int.max_value() / 3
   expect rounded([third + 1, 0, 0], [(0, 1, third + 1), (0, 2, third - 1)])
     == [third / 2 + 1, third / 2]
+}
+
+test "the odd cent goes to the largest claim, however slightly it's larger" {
+  largest = each(0..3)
+  debts = List.filled_by(3, at => (0, at + 1, 500_000_000 + Int(at == largest)))
+  expect rounded([1, 0, 0, 0], debts) == List.filled_by(3, at => Int(at == largest))
+}
+
+fn expect_least_error(book: Book) {
+  exact = model.settlement(book)
+  payments = round_payments(settlement.settle(book))
+  expect model.rounding_error(book, exact, payments) == model.least_rounding_error(book, exact)
+}
+
+// The model's time doubles with each debt.
+type FewDebts = Sketch where it.debts.size <= 12
+
+test "a small book is rounded with the least error" (sketch: FewDebts) {
+  expect_least_error(sketch.book())
+}
+
+test "a tangled book is rounded with the least error" (seed: u64) {
+  expect_least_error(tangled_book(seed, party_count, each(30, 100_000)))
+}
+
+// Three debtors have a few cents each, and owe almost the same to three creditors.
+test "a book with near ties is rounded with the least error" (seed: u64) {
+  var rng = random.new(seed)
+  cash: List<Cents> = List.filled_by(6, party => if party < 3 { rng.below(6) } else { 0 })
+  debts = List.filled_by(9, at => (at / 3, 3 + at % 3, 50_000_000 + rng.below(40)))
+  expect_least_error(book_of(cash, debts))
 }
