@@ -1,0 +1,121 @@
+// These tests read the printed report back, and work out every cell from the model.
+import ./book { Book }
+import ./model
+import ./money { show }
+import ./plan
+import ./samples { Sketch, party_count, tangled_book }
+import ./settlement
+
+// The lines of each section, with one bar in place of the padding between cells.
+fn read_back(report: Str) -> List<List<Text>> {
+  report.split_text("\n\n").map(section => section.lines().map(line => {
+    line.split_text("  ")
+      .map(cell => Text(cell.trim()))
+      .filter(cell => not cell.is_empty())
+      .join("|")
+  }))
+}
+
+fn table_of(title: Str, headings: Str, rows: [List<Text>]) -> List<Text> {
+  if rows.is_empty() { return [title, "None."] }
+
+  var lines: List<Text> = [title, headings]
+  lines.append(rows.map(row => row.join("|")))
+  lines
+}
+
+fn in_lowest_terms(top: i128, bottom: i128) -> Text {
+  var common = bottom, rest = top
+  while rest != 0 { (common, rest) = (rest, common % rest) }
+  "{top / common}/{bottom / common}"
+}
+
+fn expect_same_as_model(book: Book) {
+  proposed = plan.propose(settlement.settle(book))
+  exact = model.settlement(book)
+  rounds = model.rounds(book)
+
+  var pays = List.filled(party_count, 0), receives = List.filled(party_count, 0)
+  var is_owed = List.filled(party_count, 0), underpaid_by = List.filled(party_count, List<Text>())
+  var payments = List<List<Text>>()
+  for at, debt in book.debts {
+    paid = proposed.payments[at].paid
+    pays[debt.debtor] += paid
+    receives[debt.creditor] += paid
+    is_owed[debt.creditor] += debt.amount
+    if exact.tops[debt.debtor] * debt.amount < exact.bottom * debt.amount {
+      underpaid_by[debt.creditor].push("P{debt.debtor}")
+    }
+
+    payments.push([
+      "P{debt.debtor}",
+      "P{debt.creditor}",
+      show(debt.amount),
+      show(paid),
+      show(debt.amount - paid),
+    ])
+  }
+
+  var parties = List<List<Text>>(), fractions = List<List<Text>>()
+  var by_round = List.filled(party_count + 1, List<List<Text>>())
+  for party, top in exact.tops {
+    cash = book.parties[party].cash
+    net = receives[party] - pays[party]
+    parties.push([
+      "P{party}",
+      show(cash),
+      show(receives[party]),
+      show(pays[party]),
+      show(net),
+      show(cash + net),
+    ])
+
+    round = rounds[party] else continue
+    fractions.push(["P{party}", in_lowest_terms(top, exact.bottom)])
+
+    owes = model.owes(book, party)
+    hundredths = Int(top * 10_000 / exact.bottom)
+    percent = "{hundredths / 100}.{(hundredths % 100).zero_pad(2)}%"
+    var row: List<Text> = ["P{party}", show(owes), percent, show(owes - pays[party])]
+    if round == 1 {
+      row.push(show(owes - cash - is_owed[party]))
+    } else {
+      row.append(["{round}", underpaid_by[party].join(", ")])
+    }
+
+    by_round[round].push(row)
+  }
+
+  owed = is_owed.sum()
+  summary = "Of {show(owed)} owed, {show(pays.sum())} is paid and {show(owed - pays.sum())} is not."
+  expected: List<List<Text>> = [
+    ["Proposed settlement", summary],
+    table_of("Payments", "From|To|Owed|Paid|Unpaid", payments),
+    table_of("Parties", "Party|Cash|Receives|Pays|Net|Keeps", parties),
+    table_of(
+      "Short on their own (even if everyone paid them in full)",
+      "Party|Owes|Share paid|Unpaid|Own gap",
+      by_round[1],
+    ),
+    table_of(
+      "Dragged down by others (short only because they aren't paid in full)",
+      "Party|Owes|Share paid|Unpaid|Round|Underpaid by",
+      by_round[2..].flat_map(rows => rows),
+    ),
+    table_of(
+      "Exact shares (everyone else pays in full)",
+      "Party|Fraction of each claim",
+      fractions,
+    ),
+  ]
+  expect read_back(render(proposed, true)) == expected
+  expect read_back(render(proposed, false)) == expected[..5]
+}
+
+test "a small book's report matches the model" (sketch: Sketch) {
+  expect_same_as_model(sketch.book())
+}
+
+test "a tangled book's report matches the model" (seed: u64) {
+  expect_same_as_model(tangled_book(seed, party_count, 100_000))
+}
