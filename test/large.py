@@ -1,5 +1,7 @@
 #!/usr/bin/env python3
 """Runs the built program on large books, and checks what it prints with Python's fractions."""
+import itertools
+import math
 import os
 import random
 import re
@@ -11,7 +13,7 @@ sys.set_int_max_str_digits(0)
 
 
 def show(cents):
-    return f"{cents // 100}.{cents % 100:02}"
+    return f"{'-' if cents < 0 else ''}{abs(cents) // 100:,}.{abs(cents) % 100:02}"
 
 
 def read(amount):
@@ -19,17 +21,17 @@ def read(amount):
 
 
 def settle(cash, debts):
-    """Returns the rows of each table that the program prints."""
+    """Returns the summary line that the program prints, and the rows of each table."""
     lines = [f"{party} has {show(cents)}" for party, cents in cash.items()]
     lines += [f"{a} owes {b} {show(cents)}" for (a, b), cents in debts.items()]
     output = subprocess.run(
         [os.environ["PROGRAM"], "--exact", "-"],
         input="\n".join(lines), stdout=subprocess.PIPE, text=True, check=True,
     ).stdout
-    return [
-        [re.split(r"  +", row.strip()) for row in section.splitlines()[2:]]
-        for section in output.split("\n\n")[1:]
-    ]
+    summary, *tables = output.split("\n\n")
+    return summary.splitlines()[1], *(
+        [re.split(r"  +", row.strip()) for row in table.splitlines()[2:]] for table in tables
+    )
 
 
 def totals(cash, amounts):
@@ -41,28 +43,129 @@ def totals(cash, amounts):
     return pays, funds
 
 
-def check(cash, debts):
-    payments, parties, on_their_own, dragged_down, fractions = settle(cash, debts)
+def solve(cash, debts, short):
+    """Returns each party's share if the short ones pay all they can, by Gauss's elimination."""
+    rows = {party: {party: 0, None: cash[party]} for party in short}  # Each row adds up to 0.
+    for (debtor, creditor), owed in debts.items():
+        if debtor in short:
+            rows[debtor][debtor] -= owed
+        if creditor in short:
+            unknown = debtor if debtor in short else None
+            rows[creditor][unknown] = rows[creditor].get(unknown, 0) + owed
 
-    shares = {party: Fraction(share) for party, share in fractions}
-    exact = {pair: owed * shares.get(pair[0], 1) for pair, owed in debts.items()}
+    solved = []
+    while rows:
+        party, row = rows.popitem()
+        pivot = row.pop(party)
+        row = {unknown: Fraction(-term, pivot) for unknown, term in row.items()}
+        solved.append((party, row))
+        for other in rows.values():
+            if factor := other.pop(party, 0):
+                for unknown, term in row.items():
+                    other[unknown] = other.get(unknown, 0) + factor * term
+
+    shares = dict.fromkeys(cash, 1)
+    for party, row in reversed(solved):
+        shares[party] = sum(term * shares.get(unknown, 1) for unknown, term in row.items())
+    return shares
+
+
+def paid_at(shares, debts):
+    return {pair: owed * shares[pair[0]] for pair, owed in debts.items()}
+
+
+def play_rounds(cash, debts):
+    """Returns the final shares and each short party's round, solving from scratch in each."""
+    owes, _ = totals(cash, debts)
+    rounds = {}
+    for number in itertools.count(1):
+        shares = solve(cash, debts, rounds)
+        _, funds = totals(cash, paid_at(shares, debts))
+        newly_short = [p for p in cash if p not in rounds and funds[p] < owes[p]]
+        if not newly_short:
+            return shares, rounds
+        rounds |= dict.fromkeys(newly_short, number)
+
+
+def pays_the_most(debts, short):
+    """A group could all pay each other more only if they're all short, and owe nobody else."""
+    group = set(short)
+    while leaking := {a for a, b in debts if debts[a, b] and a in group and b not in group}:
+        group -= leaking
+    return not group
+
+
+def has_least_error(cash, exact, paid):
+    """Nothing is off by a cent, and no cycle of amounts is better rounded the other way."""
+    (pays, funds), (exact_pays, exact_funds) = totals(cash, paid), totals(cash, exact)
+    errors = [((a, "pays"), b, paid[a, b] - exact[a, b], True) for a, b in paid]
+    for party in cash:
+        error = pays[party] - exact_pays[party]
+        errors.append((party, (party, "pays"), error, False))
+        errors.append((party, None, funds[party] - exact_funds[party] - error, False))
+    if any(abs(error) >= 1 for _, _, error, _ in errors):
+        return False
+
+    scale = math.lcm(*(error.denominator for _, _, error, _ in errors))
+    edges = [
+        (*((b, a) if error > 0 else (a, b)), int((1 - 2 * abs(error)) * scale) if is_payment else 0)
+        for a, b, error, is_payment in errors if error
+    ]
+    distances = {node: 0 for a, b, _ in edges for node in (a, b)}
+    for _ in range(len(distances) + 1):
+        before = dict(distances)
+        for a, b, cost in edges:
+            distances[b] = min(distances[b], distances[a] + cost)
+        if distances == before:
+            return True
+    return False
+
+
+def check(cash, debts):
+    summary, payments, parties, on_their_own, dragged_down, fractions = settle(cash, debts)
+
+    shares, rounds = play_rounds(cash, debts)
+    short = sorted(rounds)
+    assert fractions == [[p, f"{shares[p].numerator}/{shares[p].denominator}"] for p in short]
+
+    exact = paid_at(shares, debts)
     owes, best_funds = totals(cash, debts)
     exact_pays, exact_funds = totals(cash, exact)
     assert all(exact_pays[party] == min(owes[party], exact_funds[party]) for party in cash)
-
-    alone = {party for party in cash if best_funds[party] < owes[party]}
-    short = {party for party in cash if exact_funds[party] < owes[party]}
-    assert {row[0] for row in on_their_own} == alone
-    assert {row[0] for row in dragged_down} == short - alone
+    assert set(short) == {party for party in cash if exact_funds[party] < owes[party]}
+    assert pays_the_most(debts, short)
 
     paid = {(row[0], row[1]): read(row[3]) for row in payments}
-    assert paid.keys() == debts.keys()
-    assert all(abs(paid[pair] - exact[pair]) < 1 for pair in debts)
+    assert has_least_error(cash, exact, paid)
+    assert payments == [
+        [*pair, show(owed), show(paid[pair]), show(owed - paid[pair])]
+        for pair, owed in sorted(debts.items())
+    ]
+
+    due, met = sum(debts.values()), sum(paid.values())
+    assert summary == f"Of {show(due)} owed, {show(met)} is paid and {show(due - met)} is not."
 
     pays, funds = totals(cash, paid)
     keeps = {party: funds[party] - pays[party] for party in cash}
-    assert {row[0]: read(row[5]) for row in parties} == keeps
-    assert all(keeps[party] == 0 if party in short else keeps[party] >= 0 for party in cash)
+    assert all(keeps[party] == 0 if party in rounds else keeps[party] >= 0 for party in cash)
+    assert parties == [
+        [p, *map(show, [cash[p], funds[p] - cash[p], pays[p], keeps[p] - cash[p], keeps[p]])]
+        for p in sorted(cash)
+    ]
+
+    def shortfall(party):
+        percent = f"{show(math.floor(shares[party] * 10_000))}%"
+        return [party, show(owes[party]), percent, show(owes[party] - pays[party])]
+
+    def underpaid_by(party):
+        return ", ".join(p for p in short if debts.get((p, party), 0) > 0)
+
+    alone = [party for party in short if best_funds[party] < owes[party]]
+    assert on_their_own == [[*shortfall(p), show(owes[p] - best_funds[p])] for p in alone]
+    assert dragged_down == [
+        [*shortfall(p), str(rounds[p]), underpaid_by(p)]
+        for p in sorted(short, key=rounds.get) if p not in alone
+    ]
 
 
 def tangle(size, largest):
@@ -80,6 +183,28 @@ def ring(size):
     return cash, debts | {("P0", "Outside"): 500_000}
 
 
+def cashless_circles(count, size):
+    """Closed circles with no cash, each of which could also follow the rules by paying less."""
+    rng = random.Random(count)
+    cash, debts = {}, {}
+    for circle in range(count):
+        names = [f"C{circle}P{n}" for n in range(size)]
+        cash |= dict.fromkeys(names, 0)
+        for n, name in enumerate(names):
+            debts |= {(name, names[n - step]): rng.randrange(1, 1_000_000) for step in (1, 3)}
+    return cash, debts
+
+
+def near_ties(size):
+    """Debtors with a few cents owe almost the same, large amount to each of the same creditors."""
+    rng = random.Random(size)
+    debtors, creditors = [f"D{n}" for n in range(size)], [f"C{n}" for n in range(size)]
+    cash = {name: rng.randrange(2 * size) for name in debtors} | dict.fromkeys(creditors, 0)
+    return cash, {(a, b): 10**12 + rng.randrange(1000) for a in debtors for b in creditors}
+
+
 check(*tangle(80, 5_000_000))
 check(*tangle(20, 2**63 // 400))  # The total is about half of the most that's allowed.
 check(*ring(500))
+check(*cashless_circles(8, 12))
+check(*near_ties(30))
