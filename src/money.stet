@@ -72,12 +72,15 @@ fn is_digits(text: Str) -> Bool {
   not text.is_empty() and text.bytes.all(byte => byte.is_digit())
 }
 
+// An amount as the report writes it.
+pub spec fn shown(cents: Int) -> [u8] {
+  sign = if cents < 0 { "-" } else { "" }
+  size = max(cents, -cents)
+  sign.bytes + decimal_with_commas(size / 100) + ".".bytes + zero_padded(size % 100, 2)
+}
+
 pub fn show(cents: Int) -> Text {
-  claim result
-    == (if cents < 0 { "-" } else { "" }).bytes
-      + decimal_with_commas(max(cents, -cents) / 100)
-      + ".".bytes
-      + zero_padded(max(cents, -cents) % 100, 2)
+  claim result == shown(cents)
 
   sign = if cents < 0 { "-" } else { "" }
   "{sign}{(cents / 100).abs().with_commas()}.{(cents % 100).abs().zero_pad(2)}"

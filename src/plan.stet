@@ -41,12 +41,17 @@ fn checked(take exact: Settlement, amounts: [Cents]) -> Plan? {
   Plan { exact, payments, accounts }
 }
 
-spec fn paid_by(payments: [Payment], party: Int) -> Int {
+pub spec fn paid_by(payments: [Payment], party: Int) -> Int {
   payments.sum(payment => if payment.debt.debtor == party { payment.paid } else { 0 })
 }
 
-spec fn paid_to(payments: [Payment], party: Int) -> Int {
+pub spec fn paid_to(payments: [Payment], party: Int) -> Int {
   payments.sum(payment => if payment.debt.creditor == party { payment.paid } else { 0 })
+}
+
+// What a party receives less what it pays.
+pub spec fn Plan.net(self, party: Int) -> Int {
+  paid_to(@payments, party) - paid_by(@payments, party)
 }
 
 spec fn adds_up(book: Book, payments: [Payment], accounts: [Account]) -> Bool {
@@ -143,4 +148,29 @@ pub proof fn no_money_is_made_or_lost(plan: Plan) {
 
   first_accounts_balance(plan, plan.accounts.size)
   sum_bounds(plan.payments, payment => net_into_first(payment, plan.accounts.size), 0, 0)
+}
+
+// Settling through one pot works. Nobody pays in more than their cash, and the pot ends empty.
+pub proof fn the_pot_works(plan: Plan) {
+  claim every at, party in plan.exact.book.parties { -plan.net(at) <= party.cash } by {
+    each_party_can_pay(plan, at)
+  }
+
+  claim range_list(0, plan.exact.book.parties.size).sum(party => plan.net(party)) == 0
+
+  first_nets_add_up(plan, plan.accounts.size)
+  sum_bounds(plan.payments, payment => net_into_first(payment, plan.accounts.size), 0, 0)
+}
+
+// A party's net is less than a cent from what it would be in the exact settlement.
+pub proof fn each_net_is_near(plan: Plan, party: Size) {
+  require party < plan.exact.book.parties.size
+
+  spec shares = plan.exact.shares
+  spec debts = plan.exact.book.debts
+  claim is_near(
+    shares,
+    plan.net(party),
+    shares.paid_to(debts, party) - shares.paid_by(debts, party),
+  )
 }

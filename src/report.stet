@@ -1,32 +1,53 @@
 // Lays out the proposed settlement for the planner.
 import big { Nat }
-import unicode
-import ./money { show }
-import ./plan { Plan }
+import ./money { show, shown }
+import ./plan { Plan, paid_by, paid_to }
 import ./settlement { Settlement, Standing }
+import ./sheet { Sheet }
 
 type Percent = Decimal(2)
 
 pub fn render(plan: Plan, with_exact_shares: Bool) -> Text {
-  var sections: List<Text> = [
-    summary(plan),
+  var sheets: List<Sheet> = [
     payments(plan),
     parties(plan),
     short_on_their_own(plan),
     dragged_down(plan),
   ]
-  if with_exact_shares { sections.push(exact_shares(plan)) }
+  if with_exact_shares { sheets.push(exact_shares(plan)) }
 
-  sections.join("\n")
+  "Proposed settlement\n{summary(plan)}\n\n" + sheets.map(sheet => sheet.lay_out()).join("\n")
 }
 
 fn summary(plan: Plan) -> Text {
+  spec all_owed = plan.exact.book.debts.sum(debt => debt.amount)
+  spec all_paid = plan.payments.sum(payment => payment.paid)
+  claim result
+    == "Of ".bytes
+      + shown(all_owed)
+      + " owed, ".bytes
+      + shown(all_paid)
+      + " is paid and ".bytes
+      + shown(all_owed - all_paid)
+      + " is not.".bytes
+
   owed = plan.payments.sum(payment => payment.debt.amount)
   paid = plan.payments.sum(payment => payment.paid)
-  "Proposed settlement\nOf {show(owed)} owed, {show(paid)} is paid and {show(owed - paid)} is not.\n"
+  "Of {show(owed)} owed, {show(paid)} is paid and {show(owed - paid)} is not."
 }
 
-fn payments(plan: Plan) -> Text {
+fn payments(plan: Plan) -> Sheet {
+  spec book = plan.exact.book
+  claim result.rows.size == book.debts.size
+  claim every row, debt in book.debts {
+    paid = plan.payments[row].paid
+    result.cell(row, :from) == book.parties[debt.debtor].name
+      and result.cell(row, :to) == book.parties[debt.creditor].name
+      and result.cell(row, :owed) == shown(debt.amount)
+      and result.cell(row, :paid) == shown(paid)
+      and result.cell(row, :unpaid) == shown(debt.amount - paid)
+  }
+
   rows = plan.payments.map(payment => {
     debt = payment.debt
     row: List<Text> = [
@@ -39,26 +60,37 @@ fn payments(plan: Plan) -> Text {
     row
   })
 
-  section("Payments", [:from, :to, :owed, :paid, :unpaid], rows)
+  Sheet { title: "Payments", columns: [:from, :to, :owed, :paid, :unpaid], rows }
 }
 
-fn parties(plan: Plan) -> Text {
-  var rows = List<List<Text>>()
-  for party, account in plan.accounts {
-    rows.push([
+fn parties(plan: Plan) -> Sheet {
+  claim result.rows.size == plan.exact.book.parties.size
+  claim every row, party in plan.exact.book.parties {
+    result.cell(row, :party) == party.name
+      and result.cell(row, :cash) == shown(party.cash)
+      and result.cell(row, :receives) == shown(paid_to(plan.payments, row))
+      and result.cell(row, :pays) == shown(paid_by(plan.payments, row))
+      and result.cell(row, :net) == shown(plan.net(row))
+      and result.cell(row, :keeps) == shown(party.cash + plan.net(row))
+  }
+
+  rows = List.filled_by(plan.accounts.size, party => {
+    account = plan.accounts[party]
+    row: List<Text> = [
       name(plan, party),
       show(account.cash),
       show(account.receives),
       show(account.pays),
       show(account.receives - account.pays),
       show(account.keeps()),
-    ])
-  }
+    ]
+    row
+  })
 
-  section("Parties", [:party, :cash, :receives, :pays, :net, :keeps], rows)
+  Sheet { title: "Parties", columns: [:party, :cash, :receives, :pays, :net, :keeps], rows }
 }
 
-fn short_on_their_own(plan: Plan) -> Text {
+fn short_on_their_own(plan: Plan) -> Sheet {
   var rows = List<List<Text>>()
   for party in standing_as(plan.exact, :short_on_its_own) {
     position = plan.exact.positions[party]
@@ -72,10 +104,10 @@ fn short_on_their_own(plan: Plan) -> Text {
   }
 
   title = "Short on their own (even if everyone paid them in full)"
-  section(title, [:party, :owes, :share, :unpaid, :own_gap], rows)
+  Sheet { title, columns: [:party, :owes, :share, :unpaid, :own_gap], rows }
 }
 
-fn dragged_down(plan: Plan) -> Text {
+fn dragged_down(plan: Plan) -> Sheet {
   var rows = List<List<Text>>()
   for party in standing_as(plan.exact, :dragged_down).sorted_by(each => round(plan.exact, each)) {
     rows.push([
@@ -89,10 +121,10 @@ fn dragged_down(plan: Plan) -> Text {
   }
 
   title = "Dragged down by others (short only because they aren't paid in full)"
-  section(title, [:party, :owes, :share, :unpaid, :round, :underpaid_by], rows)
+  Sheet { title, columns: [:party, :owes, :share, :unpaid, :round, :underpaid_by], rows }
 }
 
-fn exact_shares(plan: Plan) -> Text {
+fn exact_shares(plan: Plan) -> Sheet {
   shares = plan.exact.shares
   var rows = List<List<Text>>()
   for party, numerator in shares.numerators {
@@ -100,7 +132,7 @@ fn exact_shares(plan: Plan) -> Text {
     rows.push([name(plan, party), lowest_terms(numerator.magnitude, shares.denominator.magnitude)])
   }
 
-  section("Exact shares (everyone else pays in full)", [:party, :fraction], rows)
+  Sheet { title: "Exact shares (everyone else pays in full)", columns: [:party, :fraction], rows }
 }
 
 fn lowest_terms(numerator: Nat, denominator: Nat) -> Text {
@@ -141,37 +173,4 @@ fn short_debtors(plan: Plan, creditor: Size) -> List<Text> {
   })
 
   debts.map(debt => name(plan, debt.debtor))
-}
-
-table Column   | heading: Str             | align: unicode.Align {
-  party        | "Party"                  | :left
-  from         | "From"                   | :left
-  to           | "To"                     | :left
-  owed         | "Owed"                   | :right
-  paid         | "Paid"                   | :right
-  unpaid       | "Unpaid"                 | :right
-  cash         | "Cash"                   | :right
-  receives     | "Receives"               | :right
-  pays         | "Pays"                   | :right
-  net          | "Net"                    | :right
-  keeps        | "Keeps"                  | :right
-  owes         | "Owes"                   | :right
-  share        | "Share paid"             | :right
-  own_gap      | "Own gap"                | :right
-  round        | "Round"                  | :right
-  fraction     | "Fraction of each claim" | :left
-  underpaid_by | "Underpaid by"           | :left
-}
-
-fn section(title: Str, columns: [Column], rows: [List<Text>]) -> Text {
-  if rows.is_empty() { return "{title}\n  None.\n" }
-
-  var all_rows: List<List<Text>> = [columns.map(column => Text(column.heading))]
-  all_rows.extend(rows)
-  var text = "{title}\n"
-  for line in unicode.format_table(all_rows, columns.map(column => column.align)).lines() {
-    text.add("  {line}\n")
-  }
-
-  text
 }

@@ -26,3 +26,15 @@ proof fn one_more_account(payments: [Payment], party: Int) {
       + paid_to(payments, party)
       - paid_by(payments, party)
 }
+
+proof fn first_nets_add_up(plan: Plan, count: Int) {
+  require count >= 0
+  claim range_list(0, count).sum(party => plan.net(party))
+    == plan.payments.sum(payment => net_into_first(payment, count))
+  decreases count
+
+  if count > 0 {
+    first_nets_add_up(plan, count - 1)
+    one_more_account(plan.payments, count - 1)
+  }
+}

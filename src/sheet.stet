@@ -1,0 +1,44 @@
+// A table of the report, and how it's laid out.
+import unicode
+
+pub table Column | heading: Str             | align: unicode.Align {
+  party          | "Party"                  | :left
+  from           | "From"                   | :left
+  to             | "To"                     | :left
+  owed           | "Owed"                   | :right
+  paid           | "Paid"                   | :right
+  unpaid         | "Unpaid"                 | :right
+  cash           | "Cash"                   | :right
+  receives       | "Receives"               | :right
+  pays           | "Pays"                   | :right
+  net            | "Net"                    | :right
+  keeps          | "Keeps"                  | :right
+  owes           | "Owes"                   | :right
+  share          | "Share paid"             | :right
+  own_gap        | "Own gap"                | :right
+  round          | "Round"                  | :right
+  fraction       | "Fraction of each claim" | :left
+  underpaid_by   | "Underpaid by"           | :left
+}
+
+pub data Sheet { title: Text, columns: List<Column>, rows: List<List<Text>> }
+
+// The text in a row that's under a column's heading.
+pub spec fn Sheet.cell(self, row: Int, column: Column) -> [u8] {
+  cells = @rows.get(row) else return []
+  at = @columns.find(column) else return []
+  if at < cells.size { cells[at].bytes } else { [] }
+}
+
+pub fn Sheet.lay_out(self) -> Text {
+  if @rows.is_empty() { return "{@title}\n  None.\n" }
+
+  var all_rows: List<List<Text>> = [@columns.map(column => Text(column.heading))]
+  all_rows.extend(@rows)
+  var text = "{@title}\n"
+  for line in unicode.format_table(all_rows, @columns.map(column => column.align)).lines() {
+    text.add("  {line}\n")
+  }
+
+  text
+}
