@@ -1,5 +1,6 @@
 // Lays out the proposed settlement for the planner.
 import big { Nat }
+import ./clearing { Shares }
 import ./money { show, shown }
 import ./plan { Plan, paid_by, paid_to }
 import ./settlement { Settlement, Standing }
@@ -90,35 +91,63 @@ fn parties(plan: Plan) -> Sheet {
   Sheet { title: "Parties", columns: [:party, :cash, :receives, :pays, :net, :keeps], rows }
 }
 
+// The cells that both tables of short parties have.
+spec fn shows_shortfall(sheet: Sheet, row: Int, plan: Plan, party: Int) -> Bool {
+  book = plan.exact.book
+  0 <= party < book.parties.size
+    and sheet.cell(row, :party) == book.parties[party].name
+    and sheet.cell(row, :owes) == shown(book.owes(party))
+    and sheet.cell(row, :share) == as_percent(plan.exact.shares, party)
+    and sheet.cell(row, :unpaid) == shown(book.owes(party) - paid_by(plan.payments, party))
+}
+
 fn short_on_their_own(plan: Plan) -> Sheet {
-  var rows = List<List<Text>>()
-  for party in standing_as(plan.exact, :short_on_its_own) {
+  spec book = plan.exact.book
+  spec listed = standing_as(plan.exact, :short_on_its_own)
+  claim result.rows.size == listed.size
+  claim every row, party in listed {
+    shows_shortfall(result, row, plan, party)
+      and result.cell(row, :own_gap)
+        == shown(book.owes(party) - book.parties[party].cash - book.is_owed(party))
+  }
+
+  rows = standing_as(plan.exact, :short_on_its_own).map(party => {
     position = plan.exact.positions[party]
-    rows.push([
+    row: List<Text> = [
       name(plan, party),
       show(position.owes),
       percent_paid(plan.exact, party),
       show(unpaid(plan, party)),
       show(-position.surplus()),
-    ])
-  }
+    ]
+    row
+  })
 
   title = "Short on their own (even if everyone paid them in full)"
   Sheet { title, columns: [:party, :owes, :share, :unpaid, :own_gap], rows }
 }
 
 fn dragged_down(plan: Plan) -> Sheet {
-  var rows = List<List<Text>>()
-  for party in standing_as(plan.exact, :dragged_down).sorted_by(each => round(plan.exact, each)) {
-    rows.push([
+  spec listed = dragged_down_by_round(plan.exact)
+  claim result.rows.size == listed.size
+  claim every row, party in listed {
+    shows_shortfall(result, row, plan, party)
+      and plan.exact.rounds.get(party) is some(some(fell_short))
+      and result.cell(row, :round) == signed_decimal(fell_short)
+      and result.cell(row, :underpaid_by) == short_debtors(plan, party).join(", ")
+  }
+
+  rows = dragged_down_by_round(plan.exact).map(party => {
+    row: List<Text> = [
       name(plan, party),
       show(plan.exact.positions[party].owes),
       percent_paid(plan.exact, party),
       show(unpaid(plan, party)),
       "{round(plan.exact, party)}",
       short_debtors(plan, party).join(", "),
-    ])
-  }
+    ]
+    row
+  })
 
   title = "Dragged down by others (short only because they aren't paid in full)"
   Sheet { title, columns: [:party, :owes, :share, :unpaid, :round, :underpaid_by], rows }
@@ -145,8 +174,22 @@ fn lowest_terms(numerator: Nat, denominator: Nat) -> Text {
 fn name(plan: Plan, party: Size) -> Text { plan.exact.book.parties[party].name }
 
 fn standing_as(exact: Settlement, standing: Standing) -> List<Int> {
+  claim every party in result { 0 <= party < exact.book.parties.size }
+  claim every party in 0..exact.book.parties.size {
+    result.has(party) == (exact.standing(party) == standing)
+  }
+
+  claim every at in 1..result.size { result[at - 1] < result[at] }
+
   everyone = List.filled_by(exact.book.parties.size, party => party)
   everyone.filter(party => exact.standing(party) == standing)
+}
+
+fn dragged_down_by_round(exact: Settlement) -> List<Int> {
+  claim is_permutation(result, standing_as(exact, :dragged_down))
+  claim every at in 1..result.size { round(exact, result[at - 1]) <= round(exact, result[at]) }
+
+  standing_as(exact, :dragged_down).sorted_by(party => round(exact, party))
 }
 
 fn round(exact: Settlement, party: Size) -> Int {
@@ -158,7 +201,14 @@ fn unpaid(plan: Plan, party: Size) -> Int {
 }
 
 // It's rounded down, so that a short party never shows 100%.
+spec fn as_percent(shares: Shares, party: Int) -> [u8] {
+  if shares.scale() <= 0 { return [] }
+  fixed_point_text(shares.numerator(party) * 10_000 / shares.scale(), 2) + "%".bytes
+}
+
 fn percent_paid(exact: Settlement, party: Size) -> Text {
+  claim result == as_percent(exact.shares, party)
+
   scaled = exact.shares.numerators[party].mul_int(10_000)
   hundredths = scaled.div_rounded(exact.shares.denominator, :down)?.to_int()
     else panic("a share is from 0 to 1")
@@ -166,6 +216,27 @@ fn percent_paid(exact: Settlement, party: Size) -> Text {
 }
 
 fn short_debtors(plan: Plan, creditor: Size) -> List<Text> {
+  spec book = plan.exact.book
+  spec shares = plan.exact.shares
+  claim result
+    == book.debts
+      .filter(
+        debt => debt.creditor == creditor and shares.paid_on(debt) < debt.amount * shares.scale()
+      )
+      .map(debt => book.parties[debt.debtor].name)
+
+  prove every debt in book.debts {
+    (shares.paid_on(debt) < debt.amount * shares.scale())
+      == (debt.amount > 0 and plan.exact.standing(debt.debtor) != :pays_in_full)
+  }
+
+  proof filter_same(
+    book.debts,
+    debt => debt.creditor == creditor and shares.paid_on(debt) < debt.amount * shares.scale(),
+    debt => debt.creditor == creditor
+      and debt.amount > 0
+      and plan.exact.standing(debt.debtor) != :pays_in_full,
+  )
   debts = plan.exact.book.debts.filter(debt => {
     debt.creditor == creditor
       and debt.amount > 0
