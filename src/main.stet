@@ -23,6 +23,20 @@ const unreadable_file: u8 = 2
 const lost_output: u8 = 3
 
 fn main() -> u8 {
+  // All that's printed is the report on a plan for the book that's in the file.
+  claim before report.render(proposed, _) {
+    last read_file returned contents
+      and reader.read_book(contents) returns book
+      and proposed.exact.book == book
+  }
+
+  claim result != 0
+    or cli.read<Options> failed _
+    or (last report.render returned text and io.printed() == text.bytes)
+
+  // After a mistake in the file, no settlement is printed.
+  claim not reader.read_book failed _ or (result == mistake_in_file and io.printed() == "".bytes)
+
   options = cli.read<Options>("settle") catch e { return cli.report(e) }
   contents = read_file(options.file) catch e { return stop(unreadable_file, "{e}") }
   book = reader.read_book(contents) catch mistake {
