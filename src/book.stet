@@ -12,6 +12,10 @@ pub data Book { parties: List<Party>, debts: List<Debt> }
   where debts.all(debt => debt.debtor < parties.size and debt.creditor < parties.size),
     parties.sum(party => party.cash) + debts.sum(debt => debt.amount) <= Int.max_value()
 
+pub spec fn Book.cash(self, party: Int) -> Int {
+  if 0 <= party < @parties.size { @parties[party].cash } else { 0 }
+}
+
 // What a party owes to all its creditors.
 pub spec fn Book.owes(self, party: Int) -> Int {
   @debts.sum(debt => if debt.debtor == party { debt.amount } else { 0 })

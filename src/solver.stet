@@ -9,6 +9,8 @@ import big { Integer }
 import ./book { Book }
 import ./clearing { Shares }
 
+part proofs/determinants
+
 pub data Solution {
   shares: Shares,
   rounds: List<Int?>,  // The round in which each party fell short, from 1, if it did.
