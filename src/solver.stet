@@ -9,7 +9,7 @@ import big { Integer }
 import ./book { Book }
 import ./clearing { Shares }
 
-part proofs/determinants
+part proofs/determinants, proofs/minors
 
 pub data Solution {
   shares: Shares,

@@ -193,7 +193,7 @@ proof fn swapping_rows_negates(book: Book, rest: [Int], chosen: [Bool], a: Int, 
 }
 
 // A determinant with a repeated row is 0, so the cofactors solve each of their own rows.
-pub proof fn cofactors_solve(book: Book, parties: [Int], chosen: [Bool], party: Int) {
+proof fn cofactors_solve(book: Book, parties: [Int], chosen: [Bool], party: Int) {
   require parties.has(party)
   claim keeps(book, party, cofactors(book, parties, chosen)) == 0
   decreases parties.size
