@@ -6,10 +6,11 @@
 // gives one equation, and so eliminates its unknown from what the others keep. Each round thus
 // carries on the elimination of the round before, and doesn't solve the whole system again.
 import big { Integer }
-import ./book { Book }
+import ./book { Book, Debt }
 import ./clearing { Shares }
+import ./greatest
 
-part proofs/determinants, proofs/minors
+part proofs/determinants, proofs/minors, proofs/solution
 
 pub data Solution {
   shares: Shares,

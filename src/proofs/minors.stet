@@ -274,7 +274,7 @@ proof fn last_step(book: Book, short: [Int], next: Int) {
 }
 
 // Sylvester's identity, which is one step of Bareiss's elimination.
-pub proof fn sylvester(book: Book, short: [Int], next: Int, party: Int, column: Int) {
+proof fn sylvester(book: Book, short: [Int], next: Int, party: Int, column: Int) {
   require is_elimination(book, short + [next]),
     0 <= party < book.parties.size,
     0 <= column <= book.parties.size
