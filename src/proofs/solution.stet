@@ -131,7 +131,7 @@ proof fn at_most_all_unpaid(book: Book, short: [Int], point: [Int]) {
 }
 
 // A pivot is positive, because a party that paid nothing would keep at least nothing.
-pub proof fn can_eliminate(book: Book, short: [Int], next: Int) {
+proof fn can_eliminate(book: Book, short: [Int], next: Int) {
   require is_elimination(book, short), falls_short(book, short, next)
   claim is_elimination(book, short + [next])
   claim minor(book, short, next, next) > 0
@@ -149,7 +149,7 @@ pub proof fn can_eliminate(book: Book, short: [Int], next: Int) {
 }
 
 // Eliminating one party can't make another able to pay.
-pub proof fn stays_short(book: Book, short: [Int], next: Int, party: Int) {
+proof fn stays_short(book: Book, short: [Int], next: Int, party: Int) {
   require is_elimination(book, short + [next]), falls_short(book, short, party), party != next
   claim falls_short(book, short + [next], party)
 
@@ -248,7 +248,7 @@ spec fn is_final(book: Book, short: [Int], shares: Shares) -> Bool {
     and point_of(book, shares) == solution(book, short)
 }
 
-pub proof fn final_solution_clears(book: Book, short: [Int], shares: Shares) {
+proof fn final_solution_clears(book: Book, short: [Int], shares: Shares) {
   require is_final(book, short, shares)
   claim shares.clears(book)
   claim every party in 0..book.parties.size {
@@ -299,7 +299,7 @@ proof fn no_other_pays_more(book: Book, short: [Int], ours: Shares, other: Share
   }
 }
 
-pub proof fn final_solution_pays_the_most(book: Book, short: [Int], ours: Shares) {
+proof fn final_solution_pays_the_most(book: Book, short: [Int], ours: Shares) {
   require is_final(book, short, ours)
   claim greatest.pays_the_most(book, ours)
 
