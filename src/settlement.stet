@@ -2,6 +2,7 @@
 import ./book { Book, Position }
 import ./clearing { Shares }
 import ./greatest
+import ./rounds { are_the_rounds, fit_the_settlement }
 import ./solver
 
 pub type Settlement {
@@ -13,6 +14,7 @@ pub type Settlement {
   claim @book.has_positions(@positions)
   claim @shares.clears(@book)
   claim greatest.pays_the_most(@book, @shares)
+  claim are_the_rounds(@book, @rounds) and fit_the_settlement(@book, @rounds, @shares)
 
 // The solver isn't proved, so its answer is checked on every call.
 pub fn settle(take book: Book) -> Settlement {

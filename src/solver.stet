@@ -9,8 +9,9 @@ import big { Integer }
 import ./book { Book, Debt }
 import ./clearing { Shares }
 import ./greatest
+import ./rounds { are_the_rounds, fit_the_settlement, is_next_round, short_after, supposes }
 
-part proofs/determinants, proofs/minors, proofs/solution, proofs/rows
+part proofs/determinants, proofs/minors, proofs/solution, proofs/rows, proofs/rounds
 
 pub data Solution {
   shares: Shares,
@@ -27,6 +28,8 @@ type Row { constant: Integer, terms: Map<Int, Integer>, scale: Integer }
 pub fn solve(book: Book) -> Solution {
   claim result.shares.clears(book)
   claim greatest.pays_the_most(book, result.shares)
+  claim are_the_rounds(book, result.rounds)
+    and fit_the_settlement(book, result.rounds, result.shares)
 
   var rows = first_rows(book), determinant = Integer.from_int(1)
   var rounds = List<Int?>.filled(rows.size, none), eliminated = List<Int>()
@@ -35,6 +38,7 @@ pub fn solve(book: Book) -> Solution {
     invariant is_elimination(book, eliminated) and are_reduced(book, eliminated, rows)
     invariant determinant.value() == determinant_of(book, eliminated)
     invariant are_the_others(book, eliminated, paying_in_full)
+    invariant rounds.size == book.parties.size and are_played(book, eliminated, rounds, round)
 
     newly_short = paying_in_full.filter(party => rows[party].constant.sign() < 0)
     prove every party in paying_in_full {
@@ -45,7 +49,14 @@ pub fn solve(book: Book) -> Solution {
 
     if newly_short.is_empty() { break }
 
+    spec short_before = eliminated
+    spec rounds_before = rounds
     for at, party in newly_short {
+      invariant eliminated == short_before + newly_short[..at] and rounds.size == rounds_before.size
+      invariant every each, found in rounds {
+        found == if newly_short[..at].has(each) { some(round) } else { rounds_before[each] }
+      }
+
       invariant is_elimination(book, eliminated) and are_reduced(book, eliminated, rows)
       invariant determinant.value() == determinant_of(book, eliminated)
       invariant are_the_others(book, eliminated, paying_in_full)
@@ -66,12 +77,14 @@ pub fn solve(book: Book) -> Solution {
       eliminated.push(party)
     }
 
+    proof one_more_round(book, short_before, rounds_before, newly_short, rounds, round)
     round += 1
   }
 
   shares = substitute_back(book, rows, eliminated, determinant)
   proof final_solution_clears(book, eliminated, shares)
   proof final_solution_pays_the_most(book, eliminated, shares)
+  proof last_round(book, eliminated, rounds, round, shares)
   Solution { shares, rounds }
 }
 
