@@ -42,9 +42,25 @@ pub spec fn Book.has_positions(self, positions: [Position]) -> Bool {
 
 pub fn Book.positions(self) -> List<Position> {
   claim @has_positions(result)
+  claim every position in result { position.cash + position.is_owed <= Int.max_value() }
+  claim never panics
 
   var positions = @parties.map(party => Position { cash: party.cash, owes: 0, is_owed: 0 })
-  for debt in @debts {
+  for at, debt in @debts {
+    invariant positions.size == @parties.size
+    invariant every party, position in positions {
+      position.cash == @parties[party].cash
+        and position.owes
+          == @debts[..at].sum(each => if each.debtor == party { each.amount } else { 0 })
+        and position.is_owed
+          == @debts[..at].sum(each => if each.creditor == party { each.amount } else { 0 })
+    }
+
+    invariant every position in positions {
+      position.owes <= @debts[..at].sum(each => each.amount)
+        and position.is_owed <= @debts[..at].sum(each => each.amount)
+    }
+
     positions[debt.debtor].owes += debt.amount
     positions[debt.creditor].is_owed += debt.amount
   }

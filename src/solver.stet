@@ -30,16 +30,21 @@ pub fn solve(book: Book) -> Solution {
   claim greatest.pays_the_most(book, result.shares)
   claim are_the_rounds(book, result.rounds)
     and fit_the_settlement(book, result.rounds, result.shares)
+  claim terminates
+  claim never panics except ["deep recursion"]
 
   var rows = first_rows(book), determinant = Integer.from_int(1)
   var rounds = List<Int?>.filled(rows.size, none), eliminated = List<Int>()
   var paying_in_full = List.filled_by(rows.size, party => party), round = 1
   loop {
+    decreases paying_in_full.size
+    invariant round + paying_in_full.size <= book.parties.size + 1
     invariant is_elimination(book, eliminated) and are_reduced(book, eliminated, rows)
     invariant determinant.value() == determinant_of(book, eliminated)
     invariant are_the_others(book, eliminated, paying_in_full)
     invariant rounds.size == book.parties.size and are_played(book, eliminated, rounds, round)
 
+    prove every party in paying_in_full { 0 <= party < rows.size }
     newly_short = paying_in_full.filter(party => rows[party].constant.sign() < 0)
     prove every party in paying_in_full {
       (rows[party].constant.value() < 0) == falls_short(book, eliminated, party)
@@ -51,7 +56,9 @@ pub fn solve(book: Book) -> Solution {
 
     spec short_before = eliminated
     spec rounds_before = rounds
+    spec count_before = paying_in_full.size
     for at, party in newly_short {
+      invariant paying_in_full.size + at <= count_before
       invariant eliminated == short_before + newly_short[..at] and rounds.size == rounds_before.size
       invariant every each, found in rounds {
         found == if newly_short[..at].has(each) { some(round) } else { rounds_before[each] }
