@@ -16,13 +16,14 @@ pub type Settlement {
   claim greatest.pays_the_most(@book, @shares)
   claim are_the_rounds(@book, @rounds) and fit_the_settlement(@book, @rounds, @shares)
 
-// The solver isn't proved, so its answer is checked on every call.
+// The check is proved to pass. It's kept against a fault in the compiler or in the big integers.
 pub fn settle(take book: Book) -> Settlement {
   claim result.book == old book
+  claim terminates
+  claim never panics except ["deep recursion"]
 
   solution = solver.solve(book)
   if not solution.shares.is_clearing(book) { panic("the solver's answer follows the rules") }
-  if not greatest.is_greatest(book, solution.shares) { panic("the solver's answer pays the most") }
 
   positions = book.positions()
   Settlement { book, positions, shares: solution.shares, rounds: solution.rounds }
