@@ -28,6 +28,14 @@ spec fn are_reduced(book: Book, short: [Int], rows: [Row]) -> Bool {
     and every party, row in rows { short.has(party) or is_reduced(book, short, party, row) }
 }
 
+spec fn are_the_others(book: Book, short: [Int], others: [Int]) -> Bool {
+  every party in others { 0 <= party < book.parties.size and not short.has(party) }
+    and every party in 0..book.parties.size { short.has(party) or others.has(party) }
+    and every b in 0..others.size {
+      every a in 0..b { others[a] < others[b] }
+    }
+}
+
 proof fn first_minors(book: Book, party: Int, column: Int) {
   require 0 <= column <= book.parties.size
   claim minor(book, [], party, column) == coefficient(book, party, column)
