@@ -1,0 +1,329 @@
+// Rounds a flow of money to whole cents, so that it still balances at every node.
+//
+// Rounding each amount to the nearest cent can upset the balance, so some are rounded the other
+// way. That can always be done, because a flow with whole bounds that has any solution has a whole
+// one.
+import big { Integer }
+import graph
+
+part proofs/flow
+
+// An exact amount that moves between two nodes. Only the error in a payment counts.
+pub data Transfer { from: Size, to: Size, amount: Integer, is_payment: Bool }
+
+// There are `scale` units of an amount in a cent.
+pub data Flow { node_count: Size, scale: Integer, transfers: List<Transfer> }
+
+pub spec fn item(amounts: [Int], at: Int) -> Int {
+  if 0 <= at < amounts.size { amounts[at] } else { 0 }
+}
+
+pub spec fn Flow.exact(self) -> [Int] { @transfers.map(transfer => transfer.amount.value()) }
+
+// What the first `count` transfers bring to a node less what they take, if they have these amounts.
+pub spec fn Flow.net(self, amounts: [Int], node: Int, count: Int) -> Int {
+  decreases count
+
+  if not 0 < count <= @transfers.size { return 0 }
+  last = @transfers[count - 1]
+  @net(amounts, node, count - 1)
+    + (if last.to == node { item(amounts, count - 1) } else { 0 })
+    - (if last.from == node { item(amounts, count - 1) } else { 0 })
+}
+
+pub spec fn Flow.balances(self, amounts: [Int]) -> Bool {
+  every node in 0..@node_count { @net(amounts, node, @transfers.size) == 0 }
+}
+
+pub spec fn Flow.is_in_range(self) -> Bool {
+  @scale.value() > 0 and every transfer in @transfers {
+    transfer.from < @node_count
+      and transfer.to < @node_count
+      and 0 <= transfer.amount.value() <= Int.max_value() * @scale.value()
+  }
+}
+
+// How far the exact amount of a transfer is above its cents.
+pub spec fn Flow.error(self, cents: [Int], at: Int) -> Int {
+  item(@exact(), at) - item(cents, at) * @scale.value()
+}
+
+// No amount is off by a whole cent.
+pub spec fn Flow.is_near(self, cents: [Int]) -> Bool {
+  cents.size == @transfers.size
+    and every at in 0..cents.size { -@scale.value() < @error(cents, at) < @scale.value() }
+}
+
+// Returns each transfer in cents.
+pub fn Flow.round(self) -> List<Int> {
+  proved require @is_in_range()
+  claim @is_near(result)
+
+  var cents = @transfers.map(transfer => nearest(transfer.amount, @scale))
+  @follow_cheapest_flow(edit cents)
+  @lower_error(edit cents)
+  cents
+}
+
+fn nearest(amount: Integer, scale: Integer) -> Int {
+  proved require scale.value() > 0, 0 <= amount.value() <= Int.max_value() * scale.value()
+  claim -scale.value() < amount.value() - result * scale.value() < scale.value()
+
+  quotient = amount.div_rounded(scale, :half_even) else panic("the denominator is positive")
+  quotient.to_int() else panic("no amount is more than the book's total")
+}
+
+// What rounding a transfer the other way would do. Taking a cent off it is the same as sending one
+// back.
+data Turn {
+  from: Size,
+  to: Size,
+  change: Int,  // 1, -1, or 0 if the transfer is exact.
+  added_error: Integer,
+}
+
+spec fn Flow.is_turn(self, cents: [Int], at: Int, turn: Turn) -> Bool {
+  error = @error(cents, at)
+  @transfers.get(at) is some(transfer)
+    and turn.change == (if error > 0 { 1 } else if error < 0 { -1 } else { 0 })
+    and turn.from == (if error > 0 { transfer.from } else { transfer.to })
+    and turn.to == (if error > 0 { transfer.to } else { transfer.from })
+    and turn.added_error.value()
+      == if transfer.is_payment { @scale.value() - 2 * max(error, -error) } else { 0 }
+}
+
+spec fn Flow.are_turns(self, cents: [Int], turns: [Turn]) -> Bool {
+  turns.size == @transfers.size and every at, turn in turns { @is_turn(cents, at, turn) }
+}
+
+fn Flow.turns(self, cents: [Int]) -> List<Turn> {
+  proved require @is_near(cents)
+  claim @are_turns(cents, result)
+
+  List.filled_by(@transfers.size, at => {
+    transfer = @transfers[at]
+    error = transfer.amount.sub(@scale.mul_int(cents[at]))
+    change = error.sign()
+    Turn {
+      from: if change > 0 { transfer.from } else { transfer.to },
+      to: if change > 0 { transfer.to } else { transfer.from },
+      change,
+      added_error: if transfer.is_payment {
+        @scale.sub(error.mul_int(2 * change))
+      } else {
+        Integer.from_int(0)
+      },
+    }
+  })
+}
+
+// What arrives at each node less what leaves it.
+fn Flow.excess(self, cents: [Int]) -> List<i128> {
+  proved require @is_in_range(), cents.size == @transfers.size
+  claim result.size == @node_count
+    and every node, extra in result { extra == @net(cents, node, cents.size) }
+
+  var excess = List<i128>.filled(@node_count, 0)
+  for at, transfer in @transfers {
+    invariant excess.size == @node_count and every node, extra in excess {
+      extra == @net(cents, node, at) and -(at << 64) <= extra <= (at << 64)
+    }
+
+    excess[transfer.from] -= cents[at]
+    excess[transfer.to] += cents[at]
+  }
+
+  excess
+}
+
+// The library's costs are whole numbers, so they're in millionths of a cent.
+const cost_per_cent = 1_000_000
+
+// Rounds the cheapest set of transfers the other way, so that every node balances.
+fn Flow.follow_cheapest_flow(self, edit cents: [Int]) {
+  proved require @is_in_range(), @is_near(cents)
+  claim @is_near(cents)
+
+  turns = @turns(cents)
+  is_turned = @cheapest_turns(turns, @excess(cents))
+  for at, turn in turns {
+    invariant @is_near(cents)
+      and every later in at..turns.size { cents[later] == (old cents)[later] }
+
+    if is_turned[at] { cents[at] += turn.change }
+  }
+}
+
+fn Flow.cheapest_turns(self, turns: [Turn], excess: [i128]) -> List<Bool> {
+  claim result.size == turns.size
+
+  var edges = List<(Int, Int)>(), capacities = List<u32>(), costs = List<u32>()
+  for at, turn in turns {
+    edges.push((turn.from, turn.to))
+    capacities.push(u32(turn.change.abs()))
+
+    // No payment is free, so that one which is halfway only moves if it has to.
+    cost = turn.added_error.mul_int(cost_per_cent).div_rounded(@scale, :half_even)?.to_int()
+      else panic("an error is at most a cent")
+    costs.push(u32(cost + Int(@transfers[at].is_payment)))
+  }
+
+  source = @node_count
+  sink = @node_count + 1
+  for node, cents in excess {
+    edges.push(if cents > 0 { (source, node) } else { (node, sink) })
+    capacities.push(u32(cents.abs()))
+    costs.push(0)
+  }
+
+  network = graph.Network.from_edges(@node_count + 2, edges) else panic("the edges join its nodes")
+  cheapest = network.min_cost_flow(source, sink, capacities, costs, Int.max_value())
+  cheapest.edge_flows[..turns.size].map(sent => sent > 0)
+}
+
+// The library can't tell errors apart that differ by less than its unit of cost. Turning a cycle of
+// transfers keeps every node balanced, so this turns any that has less error.
+fn Flow.lower_error(self, edit cents: [Int]) {
+  proved require @is_in_range(), @is_near(cents)
+  claim @is_near(cents)
+  claim every node in 0..@node_count {
+    @net(cents, node, cents.size) == @net(old cents, node, cents.size)
+  }
+
+  loop {
+    invariant @is_near(cents)
+    invariant every node in 0..@node_count {
+      @net(cents, node, cents.size) == @net(old cents, node, cents.size)
+    }
+
+    turns = @turns(cents)
+    cycle = cycle_with_less_error(turns, @node_count) else return
+    @turn_along(edit cents, turns, cycle)
+  }
+}
+
+// Different turns that would carry a cent from one node to another, listed from the last back.
+spec fn is_walk(turns: [Turn], walk: [Int], from: Int, to: Int) -> Bool {
+  every at in walk { 0 <= at < turns.size and turns[at].change != 0 }
+    and every b in 0..walk.size {
+      every a in 0..b { walk[a] != walk[b] }
+    }
+    and every step in 1..walk.size { turns[walk[step]].to == turns[walk[step - 1]].from }
+    and if walk.is_empty() {
+      from == to
+    } else {
+      turns[walk[0]].to == to and turns[walk[walk.size - 1]].from == from
+    }
+}
+
+spec fn end_of(turns: [Turn], walk: [Int]) -> Int {
+  if walk.first() is some(at) and turns.get(at) is some(turn) { turn.to } else { 0 }
+}
+
+spec fn start_of(turns: [Turn], walk: [Int]) -> Int {
+  if walk.last() is some(at) and turns.get(at) is some(turn) { turn.from } else { 0 }
+}
+
+fn Flow.turn_along(self, edit cents: [Int], turns: [Turn], walk: [Int]) {
+  spec from = start_of(turns, walk)
+  spec to = end_of(turns, walk)
+  proved require @is_in_range(),
+    @is_near(cents),
+    @are_turns(cents, turns),
+    is_walk(turns, walk, from, to)
+  claim @is_near(cents)
+  claim every node in 0..@node_count {
+    @net(cents, node, cents.size)
+      == @net(old cents, node, cents.size) + Int(node == to) - Int(node == from)
+  }
+
+  for step, at in walk {
+    invariant @is_near(cents)
+      and every later in step..walk.size { cents[walk[later]] == (old cents)[walk[later]] }
+    invariant every node in 0..@node_count {
+      reached = if step == 0 { to } else { turns[walk[step - 1]].from }
+      @net(cents, node, cents.size)
+        == @net(old cents, node, cents.size) + Int(node == to) - Int(node == reached)
+    }
+
+    spec before = cents
+    cents[at] += turns[at].change
+    prove every node in 0..@node_count {
+      @net(cents, node, cents.size)
+        == @net(before, node, cents.size) + Int(node == turns[at].to) - Int(node == turns[at].from)
+    } by {
+      net_after_a_change(self, before, cents, at, node, cents.size)
+    }
+  }
+}
+
+// Each turn that reached a node leads to it.
+spec fn are_arrivals(turns: [Turn], reached_by: [Int?]) -> Bool {
+  every turn in turns { turn.from < reached_by.size and turn.to < reached_by.size }
+    and every node, arrival in reached_by {
+      if arrival is some(at) {
+        0 <= at < turns.size and turns[at].to == node and turns[at].change != 0
+      }
+    }
+}
+
+// This is Bellman and Ford's algorithm.
+fn cycle_with_less_error(turns: [Turn], node_count: Size) -> List<Int>? {
+  proved require every turn in turns { turn.from < node_count and turn.to < node_count }
+  claim if result is some(cycle) {
+    is_walk(turns, cycle, end_of(turns, cycle), end_of(turns, cycle))
+  }
+
+  var distances = List.filled(node_count, Integer.from_int(0))
+  var reached_by = List<Int?>.filled(node_count, none)
+  loop {
+    invariant distances.size == node_count
+      and reached_by.size == node_count
+      and are_arrivals(turns, reached_by)
+
+    var has_changed = false
+    for at, turn in turns {
+      invariant distances.size == node_count
+        and reached_by.size == node_count
+        and are_arrivals(turns, reached_by)
+
+      if turn.change == 0 { continue }
+      distance = distances[turn.from].add(turn.added_error)
+      if distance.compare(distances[turn.to]) < 0 {
+        distances[turn.to] = distance
+        reached_by[turn.to] = at
+        has_changed = true
+      }
+    }
+
+    if not has_changed { return none }
+    if find_cycle(turns, reached_by) is some(cycle) { return cycle }
+  }
+}
+
+// Walks back from each node along the turns that reached it, until a walk meets itself.
+fn find_cycle(turns: [Turn], reached_by: [Int?]) -> List<Int>? {
+  proved require are_arrivals(turns, reached_by)
+  claim if result is some(cycle) {
+    is_walk(turns, cycle, end_of(turns, cycle), end_of(turns, cycle))
+  }
+
+  var is_visited = List.filled(reached_by.size, false)
+  for start in 0..reached_by.size {
+    var node = start, walk = List<Int>()
+    while not is_visited[node] and reached_by[node] is some(at) {
+      invariant is_visited.size == reached_by.size
+        and 0 <= node < reached_by.size
+        and is_walk(turns, walk, node, start)
+      invariant every earlier in walk { is_visited[turns[earlier].to] }
+
+      is_visited[node] = true
+      walk.push(at)
+      node = turns[at].from
+    }
+
+    if walk.find_where(at => turns[at].to == node) is some(first) { return copy walk[first..] }
+  }
+
+  none
+}
