@@ -56,11 +56,12 @@ pub spec fn Flow.is_near(self, cents: [Int]) -> Bool {
 
 // Returns each transfer in cents.
 pub fn Flow.round(self) -> List<Int> {
-  proved require @is_in_range()
-  claim @is_near(result)
+  proved require @is_in_range(), @balances(@exact())
+  claim @is_near(result) and @balances(result)
 
   var cents = @transfers.map(transfer => nearest(transfer.amount, @scale))
   @follow_cheapest_flow(edit cents)
+  @rebalance(edit cents)
   @lower_error(edit cents)
   cents
 }
@@ -117,11 +118,15 @@ fn Flow.turns(self, cents: [Int]) -> List<Turn> {
   })
 }
 
+spec fn Flow.is_excess(self, cents: [Int], excess: [i128]) -> Bool {
+  excess.size == @node_count
+    and every node, extra in excess { extra == @net(cents, node, @transfers.size) }
+}
+
 // What arrives at each node less what leaves it.
 fn Flow.excess(self, cents: [Int]) -> List<i128> {
   proved require @is_in_range(), cents.size == @transfers.size
-  claim result.size == @node_count
-    and every node, extra in result { extra == @net(cents, node, cents.size) }
+  claim @is_excess(cents, result)
 
   var excess = List<i128>.filled(@node_count, 0)
   for at, transfer in @transfers {
@@ -179,6 +184,78 @@ fn Flow.cheapest_turns(self, turns: [Turn], excess: [i128]) -> List<Bool> {
   network = graph.Network.from_edges(@node_count + 2, edges) else panic("the edges join its nodes")
   cheapest = network.min_cost_flow(source, sink, capacities, costs, Int.max_value())
   cheapest.edge_flows[..turns.size].map(sent => sent > 0)
+}
+
+// The library's flow is quick, but nothing is proved of it. This moves any cent that it left out of
+// balance, one at a time.
+fn Flow.rebalance(self, edit cents: [Int]) {
+  proved require @is_in_range(), @balances(@exact()), @is_near(cents)
+  claim @is_near(cents) and @balances(cents)
+  claim terminates
+
+  var excess = @excess(cents)
+  for start in 0..@node_count {
+    invariant @is_near(cents)
+      and @is_excess(cents, excess)
+      and every node in 0..start { excess[node] <= 0 }
+
+    while excess[start] > 0 {
+      decreases excess[start]
+      invariant @is_near(cents)
+        and @is_excess(cents, excess)
+        and every node in 0..start { excess[node] <= 0 }
+
+      turns = @turns(cents)
+      (end, path) = @path_to_a_shortfall(cents, turns, excess, start)
+      @turn_along(edit cents, turns, path)
+      excess[start] -= 1
+      excess[end] += 1
+    }
+  }
+
+  proof no_excess_means_balance(self, cents)
+}
+
+// Returns a node that has too little, and the way to it from one that has too much.
+fn Flow.path_to_a_shortfall(
+  self,
+  cents: [Int],
+  turns: [Turn],
+  excess: [i128],
+  start: Size,
+) -> (Size, List<Int>) {
+  proved require @is_in_range(), @balances(@exact()), @is_near(cents), @are_turns(cents, turns)
+  proved require @is_excess(cents, excess), start < @node_count, excess[start] > 0
+  claim result.0 < @node_count
+    and excess[result.0] < 0
+    and is_walk(turns, result.1, start, result.0)
+  claim terminates
+
+  var paths = List<List<Int>?>.filled(@node_count, none)
+  paths[start] = []
+  while turns.find_where(
+    turn => turn.change != 0 and paths[turn.from] is not none and paths[turn.to] is none
+  ) is some(at) {
+    decreases paths.count(path => path is none)
+    invariant paths.size == @node_count and paths[start] is not none
+    invariant every node, found in paths {
+      if found is some(path) {
+        excess[node] >= 0
+          and is_walk(turns, path, start, node)
+          and every step in path { paths[turns[step].to] is not none }
+      }
+    }
+
+    turn = turns[at]
+    var path = paths[turn.from] else panic("the turn starts at a node that was reached")
+    path.insert(0, at)
+    if excess[turn.to] < 0 { return (turn.to, path) }
+    paths[turn.to] = path
+  }
+
+  proof excess_has_a_way_out(self, cents, turns, paths.map(path => Int(path is not none)), start)
+  prove false
+  panic("the exact flow balances, so every extra cent has somewhere to go")
 }
 
 // The library can't tell errors apart that differ by less than its unit of cost. Turning a cycle of

@@ -1,8 +1,8 @@
 // Rounds the exact payments to whole cents, all together. The settlement is a flow of money that
 // balances at every party, and it still has to once it's rounded.
-import ./book { Cents }
+import ./book { Book, Cents, Debt }
 import ./clearing
-import ./flow { Flow, Transfer }
+import ./flow { Flow, Transfer, item }
 import ./settlement { Settlement }
 
 part proofs/rounding
@@ -15,12 +15,14 @@ fn outbox(party: Size) -> Int { 2 * party + 2 }
 
 // Returns the payment on each debt.
 pub fn round_payments(exact: Settlement) -> List<Cents> {
-  flow_of(exact).round()[..exact.book.debts.size].map(cents => Cents(cents))
+  money = flow_of(exact)
+  proof exact_flow_balances(exact, money)
+  money.round()[..exact.book.debts.size].map(cents => Cents(cents))
 }
 
 // The payments come first, in the order of the debts.
 fn flow_of(exact: Settlement) -> Flow {
-  claim result.is_in_range()
+  claim result.is_in_range() and is_flow_of(exact, result)
 
   scale = exact.shares.denominator
   var transfers = exact.book.debts.map(debt => {
@@ -35,6 +37,8 @@ fn flow_of(exact: Settlement) -> Flow {
   // A total may go either way at no cost, so that it's the payments that stay nearest.
   for party, totals in exact.shares.totals(exact.book) {
     invariant Flow { node_count: 2 * exact.book.parties.size + 1, scale, transfers }.is_in_range()
+    invariant transfers.size == exact.book.debts.size + 3 * party and has_payments(exact, transfers)
+    invariant every earlier in 0..party { has_totals(exact, transfers, earlier) }
 
     proof totals_are_in_range(exact, party)
     cash = scale.mul_int(exact.book.parties[party].cash)

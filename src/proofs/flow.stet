@@ -22,3 +22,155 @@ proof fn net_after_a_change(
 
   if count > 0 { net_after_a_change(flow, before, after, at, node, count - 1) }
 }
+
+// How much higher a transfer ends than it starts, if each node is given a height.
+spec fn Flow.rise(self, heights: [Int], at: Int) -> Int {
+  if @transfers.get(at) is some(transfer) {
+    item(heights, transfer.to) - item(heights, transfer.from)
+  } else {
+    0
+  }
+}
+
+// How far all the money climbs.
+spec fn Flow.climb(self, amounts: [Int], heights: [Int], count: Int) -> Int {
+  range_list(0, count).sum(at => item(amounts, at) * @rise(heights, at))
+}
+
+// The climb can be added up node by node, so it's 0 for any amounts that balance.
+proof fn climb_by_nodes(flow: Flow, amounts: [Int], heights: [Int], count: Int) {
+  require flow.is_in_range(), 0 <= count <= flow.transfers.size
+
+  spec nodes = range_list(0, flow.node_count)
+  claim flow.climb(amounts, heights, count)
+    == nodes.sum(node => item(heights, node) * flow.net(amounts, node, count))
+
+  decreases count
+
+  if count == 0 {
+    sum_bounds(nodes, node => item(heights, node) * flow.net(amounts, node, count), 0, 0)
+  } else {
+    spec last = flow.transfers[count - 1]
+    spec amount = item(amounts, count - 1)
+    climb_by_nodes(flow, amounts, heights, count - 1)
+    sum_differs_at(
+      nodes,
+      last.to,
+      node => item(heights, node)
+        * (flow.net(amounts, node, count - 1) + if node == last.to { amount } else { 0 }),
+      node => item(heights, node) * flow.net(amounts, node, count - 1),
+    )
+    sum_differs_at(
+      nodes,
+      last.from,
+      node => item(heights, node) * flow.net(amounts, node, count),
+      node => item(heights, node)
+        * (flow.net(amounts, node, count - 1) + if node == last.to { amount } else { 0 }),
+    )
+  }
+}
+
+proof fn balance_has_no_climb(flow: Flow, amounts: [Int], heights: [Int]) {
+  require flow.is_in_range(), flow.balances(amounts)
+  claim flow.climb(amounts, heights, flow.transfers.size) == 0
+
+  climb_by_nodes(flow, amounts, heights, flow.transfers.size)
+  sum_bounds(
+    range_list(0, flow.node_count),
+    node => item(heights, node) * flow.net(amounts, node, flow.transfers.size),
+    0,
+    0,
+  )
+}
+
+pub proof fn nets_add_up_to_nothing(flow: Flow, amounts: [Int]) {
+  spec count = flow.transfers.size
+  spec nodes = range_list(0, flow.node_count)
+
+  require flow.is_in_range()
+
+  claim nodes.sum(node => flow.net(amounts, node, count)) == 0
+
+  spec level = nodes.map(_ => 1)
+  climb_by_nodes(flow, amounts, level, count)
+  sum_bounds(range_list(0, count), at => item(amounts, at) * flow.rise(level, at), 0, 0)
+  sum_same(
+    nodes,
+    node => flow.net(amounts, node, count),
+    node => item(level, node) * flow.net(amounts, node, count),
+  )
+}
+
+proof fn no_excess_means_balance(flow: Flow, cents: [Int]) {
+  spec count = flow.transfers.size
+
+  require flow.is_in_range(), every node in 0..flow.node_count { flow.net(cents, node, count) <= 0 }
+
+  claim flow.balances(cents)
+
+  spec nodes = range_list(0, flow.node_count)
+  nets_add_up_to_nothing(flow, cents)
+  sum_scaled(nodes, -1, node => flow.net(cents, node, count), node => -flow.net(cents, node, count))
+  prove every node in 0..flow.node_count { flow.net(cents, node, count) == 0 } by {
+    term_is_at_most_the_sum(nodes, node, each => -flow.net(cents, each, count))
+  }
+}
+
+proof fn term_is_at_most_the_sum(xs: [Int], at: Int, f: fn(Int) -> Int) {
+  require 0 <= at < xs.size, every x in xs { f(x) >= 0 }
+  claim f(xs[at]) <= xs.sum(f)
+}
+
+// If no turn leads out of a group, then every transfer into it was rounded down and every one out
+// of it up. So the group can't have too much.
+proof fn excess_has_a_way_out(flow: Flow, cents: [Int], turns: [Turn], inside: [Int], start: Int) {
+  spec count = flow.transfers.size
+
+  require flow.is_in_range(),
+    flow.balances(flow.exact()),
+    flow.are_turns(cents, turns),
+    inside.size == flow.node_count
+  require every node, is_inside in inside {
+    is_inside == 0 or (is_inside == 1 and flow.net(cents, node, count) >= 0)
+  }
+
+  require 0 <= start < inside.size, inside[start] == 1
+
+  claim flow.net(cents, start, count) == 0 or any turn in turns {
+    turn.change != 0 and item(inside, turn.from) == 1 and item(inside, turn.to) == 0
+  }
+
+  if every turn in turns {
+    turn.change == 0 or item(inside, turn.from) <= item(inside, turn.to)
+  } {
+    spec scale = flow.scale.value()
+    spec all = range_list(0, count)
+    prove every at in 0..count {
+      scale * (item(cents, at) * flow.rise(inside, at))
+        <= item(flow.exact(), at) * flow.rise(inside, at)
+    } by {
+      prove flow.is_turn(cents, at, turns[at])
+      prove flow.error(cents, at) * flow.rise(inside, at) >= 0
+    }
+
+    sum_le(
+      all,
+      at => scale * (item(cents, at) * flow.rise(inside, at)),
+      at => item(flow.exact(), at) * flow.rise(inside, at),
+    )
+    sum_scaled(
+      all,
+      scale,
+      at => item(cents, at) * flow.rise(inside, at),
+      at => scale * (item(cents, at) * flow.rise(inside, at)),
+    )
+    balance_has_no_climb(flow, flow.exact(), inside)
+    prove flow.climb(cents, inside, count) <= 0
+    climb_by_nodes(flow, cents, inside, count)
+    term_is_at_most_the_sum(
+      range_list(0, flow.node_count),
+      start,
+      node => item(inside, node) * flow.net(cents, node, count),
+    )
+  }
+}

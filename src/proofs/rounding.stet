@@ -17,3 +17,199 @@ proof fn totals_are_in_range(exact: Settlement, party: Int) {
   prove book.is_owed(party) <= book.debts.sum(debt => debt.amount)
   prove book.cash(party) + book.is_owed(party) <= Int.max_value()
 }
+
+spec fn is_transfer(
+  transfers: [Transfer],
+  at: Int,
+  from: Int,
+  to: Int,
+  amount: Int,
+  is_payment: Bool,
+) -> Bool {
+  transfers.get(at) is some(transfer)
+    and transfer.from == from
+    and transfer.to == to
+    and transfer.amount.value() == amount
+    and transfer.is_payment == is_payment
+}
+
+spec fn has_payments(exact: Settlement, transfers: [Transfer]) -> Bool {
+  every at, debt in exact.book.debts {
+    is_transfer(
+      transfers,
+      at,
+      2 * debt.debtor + 2,
+      2 * debt.creditor + 1,
+      exact.shares.paid_on(debt),
+      true,
+    )
+  }
+}
+
+// Where a party's cash is among the transfers. What it pays and what it keeps come next.
+spec fn cash_at(book: Book, party: Int) -> Int { book.debts.size + 3 * party }
+
+spec fn has_totals(exact: Settlement, transfers: [Transfer], party: Int) -> Bool {
+  at = cash_at(exact.book, party)
+  pays = exact.shares.paid_by(exact.book.debts, party)
+  is_transfer(
+    transfers,
+    at,
+    bank,
+    2 * party + 1,
+    exact.book.cash(party) * exact.shares.scale(),
+    false,
+  )
+    and is_transfer(transfers, at + 1, 2 * party + 1, 2 * party + 2, pays, false)
+    and is_transfer(
+      transfers,
+      at + 2,
+      2 * party + 1,
+      bank,
+      exact.shares.funds(exact.book, party) - pays,
+      false,
+    )
+}
+
+spec fn is_flow_of(exact: Settlement, money: Flow) -> Bool {
+  money.scale.value() == exact.shares.scale()
+    and money.node_count == 2 * exact.book.parties.size + 1
+    and money.transfers.size == cash_at(exact.book, exact.book.parties.size)
+    and has_payments(exact, money.transfers)
+    and every party in 0..exact.book.parties.size { has_totals(exact, money.transfers, party) }
+}
+
+// What a party pays, and what it receives, on the first `count` debts.
+pub spec fn sent(book: Book, amounts: [Int], party: Int, count: Int) -> Int {
+  decreases count
+
+  if not 0 < count <= book.debts.size { return 0 }
+  sent(book, amounts, party, count - 1)
+    + if book.debts[count - 1].debtor == party { item(amounts, count - 1) } else { 0 }
+}
+
+pub spec fn received(book: Book, amounts: [Int], party: Int, count: Int) -> Int {
+  decreases count
+
+  if not 0 < count <= book.debts.size { return 0 }
+  received(book, amounts, party, count - 1)
+    + if book.debts[count - 1].creditor == party { item(amounts, count - 1) } else { 0 }
+}
+
+proof fn net_of_payments(exact: Settlement, money: Flow, amounts: [Int], party: Int, count: Int) {
+  require has_payments(exact, money.transfers), 0 <= count <= exact.book.debts.size
+  claim money.net(amounts, 2 * party + 1, count) == received(exact.book, amounts, party, count)
+  claim money.net(amounts, 2 * party + 2, count) == -sent(exact.book, amounts, party, count)
+  decreases count
+
+  if count > 0 { net_of_payments(exact, money, amounts, party, count - 1) }
+}
+
+// The balance of a party's purse and outbox, up to the totals of the first `count` parties.
+proof fn net_of_totals(exact: Settlement, money: Flow, amounts: [Int], party: Int, count: Int) {
+  require is_flow_of(exact, money), 0 <= count <= exact.book.parties.size, party >= 0
+
+  spec book = exact.book
+  spec at = cash_at(book, party)
+  claim money.net(amounts, 2 * party + 1, cash_at(book, count))
+    == received(book, amounts, party, book.debts.size)
+      + if party < count {
+        item(amounts, at) - item(amounts, at + 1) - item(amounts, at + 2)
+      } else {
+        0
+      }
+
+  claim money.net(amounts, 2 * party + 2, cash_at(book, count))
+    == -sent(book, amounts, party, book.debts.size)
+      + if party < count { item(amounts, at + 1) } else { 0 }
+
+  decreases count
+
+  if count == 0 {
+    net_of_payments(exact, money, amounts, party, book.debts.size)
+  } else {
+    net_of_totals(exact, money, amounts, party, count - 1)
+    three_more(exact, money, amounts, count - 1, 2 * party + 1)
+    three_more(exact, money, amounts, count - 1, 2 * party + 2)
+  }
+}
+
+proof fn three_more(exact: Settlement, money: Flow, amounts: [Int], party: Int, node: Int) {
+  require has_totals(exact, money.transfers, party), node != bank
+
+  spec at = cash_at(exact.book, party)
+  claim money.net(amounts, node, at + 3)
+      == money.net(amounts, node, at)
+        + (if node == 2 * party + 1 {
+          item(amounts, at) - item(amounts, at + 1) - item(amounts, at + 2)
+        } else {
+          0
+        })
+        + (if node == 2 * party + 2 { item(amounts, at + 1) } else { 0 }) by {
+    unfold money.net(amounts, node, at + 3) 3
+  }
+}
+
+// The amounts of a party's totals are what its payments add up to.
+spec fn adds_up(book: Book, amounts: [Int], party: Int) -> Bool {
+  at = cash_at(book, party)
+  item(amounts, at + 1) == sent(book, amounts, party, book.debts.size)
+    and item(amounts, at + 2)
+      == item(amounts, at) + received(book, amounts, party, book.debts.size) - item(amounts, at + 1)
+}
+
+proof fn balance_means_adding_up(exact: Settlement, money: Flow, amounts: [Int]) {
+  require money.is_in_range(), is_flow_of(exact, money)
+
+  spec size = exact.book.parties.size
+  claim money.balances(amounts) == every party in 0..size { adds_up(exact.book, amounts, party) }
+
+  prove every party in 0..size {
+    adds_up(exact.book, amounts, party)
+      == (money.net(amounts, 2 * party + 1, money.transfers.size) == 0
+        and money.net(amounts, 2 * party + 2, money.transfers.size) == 0)
+  } by {
+    net_of_totals(exact, money, amounts, party, size)
+  }
+
+  if every party in 0..size { adds_up(exact.book, amounts, party) } {
+    prove every node in 1..money.node_count {
+      money.net(amounts, node, money.transfers.size) == 0
+    } by {
+      prove adds_up(exact.book, amounts, (node - 1) / 2)
+      prove node == 2 * ((node - 1) / 2) + 1 or node == 2 * ((node - 1) / 2) + 2
+    }
+
+    flow.nets_add_up_to_nothing(money, amounts)
+    sum_differs_at(
+      range_list(0, money.node_count),
+      bank,
+      node => money.net(amounts, node, money.transfers.size),
+      _ => 0,
+    )
+    prove money.net(amounts, bank, money.transfers.size) == 0
+  }
+}
+
+proof fn exact_totals(exact: Settlement, money: Flow, party: Int, count: Int) {
+  require has_payments(exact, money.transfers), 0 <= count <= exact.book.debts.size
+  claim sent(exact.book, money.exact(), party, count)
+    == exact.shares.paid_by(exact.book.debts[..count], party)
+  claim received(exact.book, money.exact(), party, count)
+    == exact.shares.paid_to(exact.book.debts[..count], party)
+  decreases count
+
+  if count > 0 { exact_totals(exact, money, party, count - 1) }
+}
+
+proof fn exact_flow_balances(exact: Settlement, money: Flow) {
+  require money.is_in_range(), is_flow_of(exact, money)
+  claim money.balances(money.exact())
+
+  prove every party in 0..exact.book.parties.size { adds_up(exact.book, money.exact(), party) } by {
+    prove has_totals(exact, money.transfers, party)
+    exact_totals(exact, money, party, exact.book.debts.size)
+  }
+
+  balance_means_adding_up(exact, money, money.exact())
+}
