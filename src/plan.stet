@@ -2,7 +2,8 @@
 import big { Integer }
 import ./book { Book, Cents, Debt }
 import ./clearing { Shares }
-import ./rounding
+import ./flow
+import ./rounding { is_near }
 import ./settlement { Settlement }
 
 part proofs/plan
@@ -23,20 +24,24 @@ pub type Plan {
   claim adds_up(@exact.book, @payments, @accounts)
   claim stays_close(@exact, @payments, @accounts)
 
-// The rounding isn't proved, so its answer is checked on every call.
+// The check is proved to pass. It's kept against a fault in the compiler or in the big integers.
 pub fn propose(take exact: Settlement) -> Plan {
   claim result.exact == old exact
 
   amounts = rounding.round_payments(exact)
-  checked(exact, amounts) else panic("rounding moves no amount by a whole cent")
+  plan = checked(exact, amounts)
+  prove plan is not none
+  plan else panic("rounding moves no amount by a whole cent")
 }
 
 fn checked(take exact: Settlement, amounts: [Cents]) -> Plan? {
   claim if result is some(plan) { plan.exact == old exact }
+  claim if rounding.is_rounding(old exact, amounts.map(cents => Int(cents))) { result is not none }
 
   debts = exact.book.debts
   payments = List.filled_by(debts.size, at => Payment { debt: debts[at], paid: amounts[at] })
   accounts = add_up(exact.book, payments)
+  proof roundings_stay_close(exact, amounts.map(cents => Int(cents)), payments, accounts)
   if not is_close(exact, payments, accounts) { return none }
   Plan { exact, payments, accounts }
 }
@@ -72,11 +77,6 @@ fn add_up(book: Book, payments: [Payment]) -> List<Account> {
   }
 
   accounts
-}
-
-// Less than a cent from an exact amount.
-spec fn is_near(shares: Shares, cents: Int, exact: Int) -> Bool {
-  -shares.scale() < cents * shares.scale() - exact < shares.scale()
 }
 
 // Each payment is near the exact one, and so is what each party pays in all, and what it keeps.

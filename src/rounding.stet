@@ -1,7 +1,7 @@
 // Rounds the exact payments to whole cents, all together. The settlement is a flow of money that
 // balances at every party, and it still has to once it's rounded.
 import ./book { Book, Cents, Debt }
-import ./clearing
+import ./clearing { Shares }
 import ./flow { Flow, Transfer, item }
 import ./settlement { Settlement }
 
@@ -13,11 +13,54 @@ const bank = 0
 fn purse(party: Size) -> Int { 2 * party + 1 }
 fn outbox(party: Size) -> Int { 2 * party + 2 }
 
+// What a party pays, and what it receives, on the first `count` debts.
+pub spec fn sent(book: Book, amounts: [Int], party: Int, count: Int) -> Int {
+  decreases count
+
+  if not 0 < count <= book.debts.size { return 0 }
+  sent(book, amounts, party, count - 1)
+    + if book.debts[count - 1].debtor == party { item(amounts, count - 1) } else { 0 }
+}
+
+pub spec fn received(book: Book, amounts: [Int], party: Int, count: Int) -> Int {
+  decreases count
+
+  if not 0 < count <= book.debts.size { return 0 }
+  received(book, amounts, party, count - 1)
+    + if book.debts[count - 1].creditor == party { item(amounts, count - 1) } else { 0 }
+}
+
+// Less than a cent from an exact amount.
+pub spec fn is_near(shares: Shares, cents: Int, exact: Int) -> Bool {
+  -shares.scale() < cents * shares.scale() - exact < shares.scale()
+}
+
+// These payments are each near the exact one, and so is what each party pays in all, and what it
+// keeps.
+pub spec fn is_rounding(exact: Settlement, amounts: [Int]) -> Bool {
+  book = exact.book
+  shares = exact.shares
+  amounts.size == book.debts.size
+    and every at, debt in book.debts { is_near(shares, amounts[at], shares.paid_on(debt)) }
+    and every party in 0..book.parties.size {
+      pays = sent(book, amounts, party, book.debts.size)
+      keeps = book.cash(party) + received(book, amounts, party, book.debts.size) - pays
+      is_near(shares, pays, shares.paid_by(book.debts, party))
+        and is_near(shares, keeps, shares.funds(book, party) - shares.paid_by(book.debts, party))
+    }
+}
+
 // Returns the payment on each debt.
 pub fn round_payments(exact: Settlement) -> List<Cents> {
+  claim is_rounding(exact, result.map(cents => Int(cents)))
+
   money = flow_of(exact)
   proof exact_flow_balances(exact, money)
-  money.round()[..exact.book.debts.size].map(cents => Cents(cents))
+  rounded = money.round()
+  proof payments_are_a_rounding(exact, money, rounded)
+  payments = rounded[..exact.book.debts.size].map(cents => Cents(cents))
+  prove payments.map(cents => Int(cents)) == rounded[..exact.book.debts.size]
+  payments
 }
 
 // The payments come first, in the order of the debts.

@@ -38,3 +38,35 @@ proof fn first_nets_add_up(plan: Plan, count: Int) {
     one_more_account(plan.payments, count - 1)
   }
 }
+
+spec fn are_payments_of(book: Book, amounts: [Int], payments: [Payment]) -> Bool {
+  payments.size == book.debts.size and every at, payment in payments {
+    payment.debt == book.debts[at] and payment.paid == flow.item(amounts, at)
+  }
+}
+
+proof fn same_totals(book: Book, amounts: [Int], payments: [Payment], party: Int, count: Int) {
+  require are_payments_of(book, amounts, payments), 0 <= count <= payments.size
+  claim rounding.sent(book, amounts, party, count) == paid_by(payments[..count], party)
+  claim rounding.received(book, amounts, party, count) == paid_to(payments[..count], party)
+  decreases count
+
+  if count > 0 { same_totals(book, amounts, payments, party, count - 1) }
+}
+
+proof fn roundings_stay_close(
+  exact: Settlement,
+  amounts: [Int],
+  payments: [Payment],
+  accounts: [Account],
+) {
+  require are_payments_of(exact.book, amounts, payments), adds_up(exact.book, payments, accounts)
+  claim if rounding.is_rounding(exact, amounts) { stays_close(exact, payments, accounts) }
+
+  prove every party in 0..accounts.size {
+    rounding.sent(exact.book, amounts, party, payments.size) == accounts[party].pays
+      and rounding.received(exact.book, amounts, party, payments.size) == accounts[party].receives
+  } by {
+    same_totals(exact.book, amounts, payments, party, payments.size)
+  }
+}

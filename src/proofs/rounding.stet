@@ -79,23 +79,6 @@ spec fn is_flow_of(exact: Settlement, money: Flow) -> Bool {
     and every party in 0..exact.book.parties.size { has_totals(exact, money.transfers, party) }
 }
 
-// What a party pays, and what it receives, on the first `count` debts.
-pub spec fn sent(book: Book, amounts: [Int], party: Int, count: Int) -> Int {
-  decreases count
-
-  if not 0 < count <= book.debts.size { return 0 }
-  sent(book, amounts, party, count - 1)
-    + if book.debts[count - 1].debtor == party { item(amounts, count - 1) } else { 0 }
-}
-
-pub spec fn received(book: Book, amounts: [Int], party: Int, count: Int) -> Int {
-  decreases count
-
-  if not 0 < count <= book.debts.size { return 0 }
-  received(book, amounts, party, count - 1)
-    + if book.debts[count - 1].creditor == party { item(amounts, count - 1) } else { 0 }
-}
-
 proof fn net_of_payments(exact: Settlement, money: Flow, amounts: [Int], party: Int, count: Int) {
   require has_payments(exact, money.transfers), 0 <= count <= exact.book.debts.size
   claim money.net(amounts, 2 * party + 1, count) == received(exact.book, amounts, party, count)
@@ -212,4 +195,49 @@ proof fn exact_flow_balances(exact: Settlement, money: Flow) {
   }
 
   balance_means_adding_up(exact, money, money.exact())
+}
+
+proof fn only_payments_count(book: Book, amounts: [Int], payments: [Int], party: Int, count: Int) {
+  require payments.size == book.debts.size, payments.is_prefix_of(amounts)
+  claim sent(book, amounts, party, count) == sent(book, payments, party, count)
+  claim received(book, amounts, party, count) == received(book, payments, party, count)
+  decreases count
+
+  if count > 0 {
+    only_payments_count(book, amounts, payments, party, count - 1)
+  }
+}
+
+proof fn payments_are_a_rounding(exact: Settlement, money: Flow, cents: [Int]) {
+  require money.is_in_range(), is_flow_of(exact, money), money.is_near(cents), money.balances(cents)
+
+  spec book = exact.book
+  spec payments = cents[..book.debts.size]
+  claim is_rounding(exact, payments)
+
+  spec shares = exact.shares
+  balance_means_adding_up(exact, money, cents)
+  prove every at, debt in book.debts { is_near(shares, payments[at], shares.paid_on(debt)) } by {
+    prove money.error(cents, at) == shares.paid_on(debt) - payments[at] * shares.scale()
+  }
+
+  prove every party in 0..book.parties.size {
+    pays = sent(book, payments, party, book.debts.size)
+    keeps = book.cash(party) + received(book, payments, party, book.debts.size) - pays
+    is_near(shares, pays, shares.paid_by(book.debts, party))
+      and is_near(shares, keeps, shares.funds(book, party) - shares.paid_by(book.debts, party))
+  } by {
+    spec at = cash_at(book, party)
+    only_payments_count(book, cents, payments, party, book.debts.size)
+    prove has_totals(exact, money.transfers, party) and adds_up(book, cents, party)
+    prove every each in at..at + 3 { -shares.scale() < money.error(cents, each) < shares.scale() }
+    prove money.error(cents, at) == (book.cash(party) - item(cents, at)) * shares.scale()
+    prove item(cents, at) == book.cash(party)
+    prove money.error(cents, at + 1)
+      == shares.paid_by(book.debts, party) - item(cents, at + 1) * shares.scale()
+    prove money.error(cents, at + 2)
+      == shares.funds(book, party)
+        - shares.paid_by(book.debts, party)
+        - item(cents, at + 2) * shares.scale()
+  }
 }
