@@ -54,10 +54,30 @@ pub spec fn Flow.is_near(self, cents: [Int]) -> Bool {
     and every at in 0..cents.size { -@scale.value() < @error(cents, at) < @scale.value() }
 }
 
+pub spec fn Flow.payment_error(self, cents: [Int], at: Int) -> Int {
+  error = @error(cents, at)
+  if @transfers.get(at) is some(transfer) and transfer.is_payment { max(error, -error) } else { 0 }
+}
+
+pub spec fn Flow.total_error(self, cents: [Int]) -> Int {
+  range_list(0, @transfers.size).sum(at => @payment_error(cents, at))
+}
+
+// A list of numbers with no limit on them, for `every` and `any` to range over.
+pub spec data Numbers { items: List<Int> }
+
+pub spec fn Flow.has_least_error(self, cents: [Int]) -> Bool {
+  every other: Numbers {
+    if @is_near(other.items) and @balances(other.items) {
+      @total_error(cents) <= @total_error(other.items)
+    }
+  }
+}
+
 // Returns each transfer in cents.
 pub fn Flow.round(self) -> List<Int> {
   proved require @is_in_range(), @balances(@exact())
-  claim @is_near(result) and @balances(result)
+  claim @is_near(result) and @balances(result) and @has_least_error(result)
 
   var cents = @transfers.map(transfer => nearest(transfer.amount, @scale))
   @follow_cheapest_flow(edit cents)
@@ -261,20 +281,18 @@ fn Flow.path_to_a_shortfall(
 // The library can't tell errors apart that differ by less than its unit of cost. Turning a cycle of
 // transfers keeps every node balanced, so this turns any that has less error.
 fn Flow.lower_error(self, edit cents: [Int]) {
-  proved require @is_in_range(), @is_near(cents)
-  claim @is_near(cents)
-  claim every node in 0..@node_count {
-    @net(cents, node, cents.size) == @net(old cents, node, cents.size)
-  }
+  proved require @is_in_range(), @is_near(cents), @balances(cents)
+  claim @is_near(cents) and @balances(cents) and @has_least_error(cents)
 
   loop {
-    invariant @is_near(cents)
-    invariant every node in 0..@node_count {
-      @net(cents, node, cents.size) == @net(old cents, node, cents.size)
-    }
+    invariant @is_near(cents) and @balances(cents)
 
     turns = @turns(cents)
-    cycle = cycle_with_less_error(turns, @node_count) else return
+    cycle = cycle_with_less_error(turns, @node_count) else {
+      proof heights_show_the_least(self, cents, turns)
+      return
+    }
+
     @turn_along(edit cents, turns, cycle)
   }
 }
@@ -344,11 +362,23 @@ spec fn are_arrivals(turns: [Turn], reached_by: [Int?]) -> Bool {
     }
 }
 
+// No turn climbs by more than the error that it adds, so no cycle of them lowers the error.
+spec fn fit_under(turns: [Turn], heights: [Int]) -> Bool {
+  every turn in turns {
+    turn.change == 0
+      or item(heights, turn.to) - item(heights, turn.from) <= turn.added_error.value()
+  }
+}
+
 // This is Bellman and Ford's algorithm.
 fn cycle_with_less_error(turns: [Turn], node_count: Size) -> List<Int>? {
   proved require every turn in turns { turn.from < node_count and turn.to < node_count }
   claim if result is some(cycle) {
     is_walk(turns, cycle, end_of(turns, cycle), end_of(turns, cycle))
+  }
+
+  claim if result is none {
+    any heights: Numbers { fit_under(turns, heights.items) }
   }
 
   var distances = List.filled(node_count, Integer.from_int(0))
@@ -363,6 +393,11 @@ fn cycle_with_less_error(turns: [Turn], node_count: Size) -> List<Int>? {
       invariant distances.size == node_count
         and reached_by.size == node_count
         and are_arrivals(turns, reached_by)
+      invariant has_changed or every earlier in turns[..at] {
+        earlier.change == 0
+          or distances[earlier.to].value() - distances[earlier.from].value()
+            <= earlier.added_error.value()
+      }
 
       if turn.change == 0 { continue }
       distance = distances[turn.from].add(turn.added_error)
@@ -373,7 +408,12 @@ fn cycle_with_less_error(turns: [Turn], node_count: Size) -> List<Int>? {
       }
     }
 
-    if not has_changed { return none }
+    if not has_changed {
+      spec heights = Numbers { items: distances.map(distance => distance.value()) }
+      prove fit_under(turns, heights.items)
+      return none
+    }
+
     if find_cycle(turns, reached_by) is some(cycle) { return cycle }
   }
 }

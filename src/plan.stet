@@ -27,6 +27,7 @@ pub type Plan {
 // The check is proved to pass. It's kept against a fault in the compiler or in the big integers.
 pub fn propose(take exact: Settlement) -> Plan {
   claim result.exact == old exact
+  claim rounding.has_least_error(result.exact, result.payments.map(payment => Int(payment.paid)))
 
   amounts = rounding.round_payments(exact)
   plan = checked(exact, amounts)
@@ -35,7 +36,12 @@ pub fn propose(take exact: Settlement) -> Plan {
 }
 
 fn checked(take exact: Settlement, amounts: [Cents]) -> Plan? {
-  claim if result is some(plan) { plan.exact == old exact }
+  claim if result is some(plan) {
+    plan.exact == old exact
+      and plan.payments.map(payment => Int(payment.paid))
+        == amounts[..plan.payments.size].map(cents => Int(cents))
+  }
+
   claim if rounding.is_rounding(old exact, amounts.map(cents => Int(cents))) { result is not none }
 
   debts = exact.book.debts

@@ -2,7 +2,7 @@
 // balances at every party, and it still has to once it's rounded.
 import ./book { Book, Cents, Debt }
 import ./clearing { Shares }
-import ./flow { Flow, Transfer, item }
+import ./flow { Flow, Numbers, Transfer, item }
 import ./settlement { Settlement }
 
 part proofs/rounding
@@ -50,14 +50,35 @@ pub spec fn is_rounding(exact: Settlement, amounts: [Int]) -> Bool {
     }
 }
 
+// How far the payments are from the exact ones, in all.
+pub spec fn total_error(exact: Settlement, amounts: [Int]) -> Int {
+  range_list(0, exact.book.debts.size).sum(at => error_on(exact, amounts, at))
+}
+
+spec fn error_on(exact: Settlement, amounts: [Int], at: Int) -> Int {
+  debt = exact.book.debts.get(at) else return 0
+  error = exact.shares.paid_on(debt) - item(amounts, at) * exact.shares.scale()
+  max(error, -error)
+}
+
+pub spec fn has_least_error(exact: Settlement, amounts: [Int]) -> Bool {
+  every other: Numbers {
+    if is_rounding(exact, other.items) {
+      total_error(exact, amounts) <= total_error(exact, other.items)
+    }
+  }
+}
+
 // Returns the payment on each debt.
 pub fn round_payments(exact: Settlement) -> List<Cents> {
   claim is_rounding(exact, result.map(cents => Int(cents)))
+  claim has_least_error(exact, result.map(cents => Int(cents)))
 
   money = flow_of(exact)
   proof exact_flow_balances(exact, money)
   rounded = money.round()
   proof payments_are_a_rounding(exact, money, rounded)
+  proof payments_have_least_error(exact, money, rounded)
   payments = rounded[..exact.book.debts.size].map(cents => Cents(cents))
   prove payments.map(cents => Int(cents)) == rounded[..exact.book.debts.size]
   payments

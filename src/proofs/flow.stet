@@ -174,3 +174,60 @@ proof fn excess_has_a_way_out(flow: Flow, cents: [Int], turns: [Turn], inside: [
     )
   }
 }
+
+// Another rounding makes some of the turns. The money climbs no more than before, so those turns
+// add no less than nothing to the error.
+proof fn no_other_has_less_error(
+  flow: Flow,
+  cents: [Int],
+  turns: [Turn],
+  heights: [Int],
+  other: [Int],
+) {
+  require flow.is_in_range(),
+    flow.is_near(cents),
+    flow.balances(cents),
+    flow.are_turns(cents, turns)
+  require fit_under(turns, heights), flow.is_near(other), flow.balances(other)
+  claim flow.total_error(cents) <= flow.total_error(other)
+
+  prove every at in 0..cents.size {
+    flow.payment_error(cents, at) + item(other, at) * flow.rise(heights, at)
+      <= flow.payment_error(other, at) + item(cents, at) * flow.rise(heights, at)
+  } by {
+    prove flow.is_turn(cents, at, turns[at])
+    prove -flow.scale.value() < flow.error(cents, at) < flow.scale.value()
+      and -flow.scale.value() < flow.error(other, at) < flow.scale.value()
+    prove item(other, at) == item(cents, at)
+      or item(other, at) == item(cents, at) + turns[at].change
+  }
+
+  sum_le(
+    range_list(0, cents.size),
+    at => flow.payment_error(cents, at) + item(other, at) * flow.rise(heights, at),
+    at => flow.payment_error(other, at) + item(cents, at) * flow.rise(heights, at),
+  )
+  balance_has_no_climb(flow, cents, heights)
+  balance_has_no_climb(flow, other, heights)
+}
+
+proof fn heights_show_the_least(flow: Flow, cents: [Int], turns: [Turn]) {
+  require flow.is_in_range(),
+    flow.is_near(cents),
+    flow.balances(cents),
+    flow.are_turns(cents, turns)
+  require any heights: Numbers { fit_under(turns, heights.items) }
+  claim flow.has_least_error(cents)
+
+  prove every heights: Numbers {
+    if fit_under(turns, heights.items) { flow.has_least_error(cents) }
+  } by {
+    prove every other: Numbers {
+      if flow.is_near(other.items) and flow.balances(other.items) {
+        flow.total_error(cents) <= flow.total_error(other.items)
+      }
+    } by {
+      no_other_has_less_error(flow, cents, turns, heights.items, other.items)
+    }
+  }
+}

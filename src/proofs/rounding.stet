@@ -241,3 +241,113 @@ proof fn payments_are_a_rounding(exact: Settlement, money: Flow, cents: [Int]) {
         - item(cents, at + 2) * shares.scale()
   }
 }
+
+// The payments, and then the totals that they add up to for the first `count` parties.
+spec fn with_totals(book: Book, payments: [Int], count: Int) -> [Int] {
+  decreases count
+  claim result.size == payments.size + 3 * max(count, 0) and payments.is_prefix_of(result)
+
+  if count <= 0 { return payments }
+  cash = book.cash(count - 1)
+  pays = sent(book, payments, count - 1, book.debts.size)
+  keeps = cash + received(book, payments, count - 1, book.debts.size) - pays
+  with_totals(book, payments, count - 1) + [cash, pays, keeps]
+}
+
+proof fn totals_of(book: Book, payments: [Int], party: Int, count: Int) {
+  require payments.size == book.debts.size, 0 <= party < count
+
+  spec all = with_totals(book, payments, count)
+  spec at = cash_at(book, party)
+  claim item(all, at) == book.cash(party)
+    and item(all, at + 1) == sent(book, payments, party, book.debts.size)
+  claim item(all, at + 2)
+    == book.cash(party) + received(book, payments, party, book.debts.size) - item(all, at + 1)
+
+  decreases count
+
+  if party < count - 1 { totals_of(book, payments, party, count - 1) }
+}
+
+proof fn a_rounding_rounds_the_flow(exact: Settlement, money: Flow, payments: [Int]) {
+  require money.is_in_range(), is_flow_of(exact, money), is_rounding(exact, payments)
+
+  spec book = exact.book
+  spec all = with_totals(book, payments, book.parties.size)
+  claim money.is_near(all) and money.balances(all)
+
+  spec scale = exact.shares.scale()
+  prove every party in 0..book.parties.size { adds_up(book, all, party) } by {
+    totals_of(book, payments, party, book.parties.size)
+    only_payments_count(book, all, payments, party, book.debts.size)
+  }
+
+  balance_means_adding_up(exact, money, all)
+  prove every at in 0..book.debts.size { -scale < money.error(all, at) < scale } by {
+    prove money.error(all, at) == exact.shares.paid_on(book.debts[at]) - payments[at] * scale
+  }
+
+  prove every at in book.debts.size..all.size { -scale < money.error(all, at) < scale } by {
+    spec party = (at - book.debts.size) / 3
+    spec first = cash_at(book, party)
+    totals_of(book, payments, party, book.parties.size)
+    prove has_totals(exact, money.transfers, party)
+    prove money.error(all, first) == 0
+    prove -scale < money.error(all, first + 1) < scale
+    prove -scale < money.error(all, first + 2) < scale
+    prove at == first or at == first + 1 or at == first + 2
+  }
+}
+
+proof fn only_payments_have_error(exact: Settlement, money: Flow, amounts: [Int], payments: [Int]) {
+  require is_flow_of(exact, money),
+    payments.size == exact.book.debts.size,
+    payments.is_prefix_of(amounts)
+  claim money.total_error(amounts) == total_error(exact, payments)
+
+  prove every at in payments.size..money.transfers.size {
+    money.payment_error(amounts, at) == 0
+  } by {
+    spec party = (at - payments.size) / 3
+    prove has_totals(exact, money.transfers, party)
+    prove at == cash_at(exact.book, party)
+      or at == cash_at(exact.book, party) + 1
+      or at == cash_at(exact.book, party) + 2
+  }
+
+  sum_bounds(
+    range_list(payments.size, money.transfers.size),
+    at => money.payment_error(amounts, at),
+    0,
+    0,
+  )
+  sum_same(
+    range_list(0, payments.size),
+    at => money.payment_error(amounts, at),
+    at => error_on(exact, payments, at),
+  )
+  prove range_list(0, money.transfers.size)
+    == range_list(0, payments.size) + range_list(payments.size, money.transfers.size)
+}
+
+proof fn payments_have_least_error(exact: Settlement, money: Flow, cents: [Int]) {
+  require money.is_in_range(),
+    is_flow_of(exact, money),
+    money.is_near(cents),
+    money.has_least_error(cents)
+
+  spec payments = cents[..exact.book.debts.size]
+  claim has_least_error(exact, payments)
+
+  only_payments_have_error(exact, money, cents, payments)
+  prove every other: Numbers {
+    if is_rounding(exact, other.items) {
+      total_error(exact, payments) <= total_error(exact, other.items)
+    }
+  } by {
+    spec all = Numbers { items: with_totals(exact.book, other.items, exact.book.parties.size) }
+    a_rounding_rounds_the_flow(exact, money, other.items)
+    only_payments_have_error(exact, money, all.items, other.items)
+    prove money.total_error(cents) <= money.total_error(all.items)
+  }
+}
