@@ -212,6 +212,7 @@ fn Flow.rebalance(self, edit cents: [Int]) {
   proved require @is_in_range(), @balances(@exact()), @is_near(cents)
   claim @is_near(cents) and @balances(cents)
   claim terminates
+  claim never panics
 
   var excess = @excess(cents)
   for start in 0..@node_count {
@@ -274,7 +275,6 @@ fn Flow.path_to_a_shortfall(
   }
 
   proof excess_has_a_way_out(self, cents, turns, paths.map(path => Int(path is not none)), start)
-  prove false
   panic("the exact flow balances, so every extra cent has somewhere to go")
 }
 
@@ -283,6 +283,7 @@ fn Flow.path_to_a_shortfall(
 fn Flow.lower_error(self, edit cents: [Int]) {
   proved require @is_in_range(), @is_near(cents), @balances(cents)
   claim @is_near(cents) and @balances(cents) and @has_least_error(cents)
+  claim never panics
 
   loop {
     invariant @is_near(cents) and @balances(cents)

@@ -180,3 +180,22 @@ pub proof fn each_net_is_near(plan: Plan, party: Size) {
     shares.paid_to(debts, party) - shares.paid_by(debts, party),
   )
 }
+
+// No total in the plan can overflow.
+pub proof fn totals_fit(plan: Plan) {
+  claim plan.payments.sum(payment => payment.debt.amount) <= Int.max_value()
+  claim plan.payments.sum(payment => payment.paid) <= Int.max_value()
+  claim every account in plan.accounts { account.cash + account.receives <= Int.max_value() }
+
+  prove every at, payment in plan.payments { payment.paid <= payment.debt.amount } by {
+    each_payment_is_fair(plan, at)
+  }
+
+  prove plan.payments.sum(payment => payment.debt.amount)
+    == plan.exact.book.debts.sum(debt => debt.amount)
+  prove plan.payments.sum(payment => payment.paid)
+    <= plan.payments.sum(payment => payment.debt.amount)
+  prove every party in 0..plan.accounts.size {
+    paid_to(plan.payments, party) <= plan.payments.sum(payment => payment.paid)
+  }
+}

@@ -2,13 +2,16 @@
 import big { Nat }
 import ./clearing { Shares }
 import ./money { show, shown }
-import ./plan { Plan, paid_by, paid_to }
+import ./plan { Plan, paid_by, paid_to, totals_fit }
 import ./settlement { Settlement, Standing }
 import ./sheet { Sheet }
 
 type Percent = Decimal(2)
 
 pub fn render(plan: Plan, with_exact_shares: Bool) -> Text {
+  claim never panics except ["deep recursion", lowest_terms]
+
+  proof totals_fit(plan)
   var sheets: List<Sheet> = [
     payments(plan),
     parties(plan),
@@ -193,6 +196,9 @@ fn dragged_down_by_round(exact: Settlement) -> List<Int> {
 }
 
 fn round(exact: Settlement, party: Size) -> Int {
+  proved require party < exact.rounds.size and exact.shares.numerator(party) != exact.shares.scale()
+  claim never panics
+
   exact.rounds[party] else panic("a short party fell short in some round")
 }
 
@@ -209,6 +215,8 @@ spec fn as_percent(shares: Shares, party: Int) -> [u8] {
 fn percent_paid(exact: Settlement, party: Size) -> Text {
   claim result == as_percent(exact.shares, party)
 
+  prove party >= exact.book.parties.size
+    or 0 <= exact.shares.numerator(party) <= exact.shares.scale()
   scaled = exact.shares.numerators[party].mul_int(10_000)
   hundredths = scaled.div_rounded(exact.shares.denominator, :down)?.to_int()
     else panic("a share is from 0 to 1")
