@@ -2,7 +2,7 @@
 import big { Integer }
 import ./book { Book, Cents, Debt }
 import ./clearing { Shares }
-import ./flow
+import ./numbers { item }
 import ./rounding { is_near }
 import ./settlement { Settlement }
 

@@ -2,7 +2,8 @@
 // balances at every party, and it still has to once it's rounded.
 import ./book { Book, Cents, Debt }
 import ./clearing { Shares }
-import ./flow { Flow, Numbers, Transfer, item }
+import ./flow { Flow, Transfer }
+import ./numbers { Numbers, item }
 import ./settlement { Settlement }
 
 part proofs/rounding

@@ -11,6 +11,7 @@ import big { Integer }
 import ./book { Book, Debt }
 import ./clearing { Shares }
 import ./greatest
+import ./numbers { item }
 import ./rounds { are_the_rounds, fit_the_settlement, is_next_round, short_after, supposes }
 import ./row { Row, divide_exactly, divides }
 

@@ -27,10 +27,6 @@ spec fn keeps(book: Book, party: Int, point: [Int]) -> Int {
   range_list(0, point.size).sum(column => coefficient(book, party, column) * item(point, column))
 }
 
-spec fn item(point: [Int], at: Int) -> Int {
-  if 0 <= at < point.size { point[at] } else { 0 }
-}
-
 spec fn negated_if(is_negated: Bool, value: Int) -> Int {
   if is_negated { -value } else { value }
 }

@@ -41,7 +41,7 @@ proof fn first_nets_add_up(plan: Plan, count: Int) {
 
 spec fn are_payments_of(book: Book, amounts: [Int], payments: [Payment]) -> Bool {
   payments.size == book.debts.size and every at, payment in payments {
-    payment.debt == book.debts[at] and payment.paid == flow.item(amounts, at)
+    payment.debt == book.debts[at] and payment.paid == item(amounts, at)
   }
 }
 
