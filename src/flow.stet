@@ -135,10 +135,6 @@ fn Flow.excess(self, cents: [Int]) -> List<i128> {
 
   var excess = List<i128>.filled(@node_count, 0)
   for at, transfer in @transfers {
-    invariant excess.size == @node_count and every node, extra in excess {
-      extra == @net(cents, node, at) and -(at << 64) <= extra <= (at << 64)
-    }
-
     excess[transfer.from] -= cents[at]
     excess[transfer.to] += cents[at]
   }
@@ -157,9 +153,6 @@ fn Flow.follow_cheapest_flow(self, edit cents: [Int]) {
   turns = @turns(cents)
   is_turned = @cheapest_turns(turns, @excess(cents))
   for at, turn in turns {
-    invariant @is_near(cents)
-      and every later in at..turns.size { cents[later] == (old cents)[later] }
-
     if is_turned[at] { cents[at] += turn.change }
   }
 }
@@ -201,10 +194,6 @@ fn Flow.rebalance(self, edit cents: [Int]) {
 
   var excess = @excess(cents)
   for start in 0..@node_count {
-    invariant @is_near(cents)
-      and @is_excess(cents, excess)
-      and every node in 0..start { excess[node] <= 0 }
-
     while excess[start] > 0 {
       decreases excess[start]
       invariant @is_near(cents)
@@ -243,7 +232,6 @@ fn Flow.path_to_a_shortfall(
     turn => turn.change != 0 and paths[turn.from] is not none and paths[turn.to] is none
   ) is some(at) {
     decreases paths.count(path => path is none)
-    invariant paths.size == @node_count and paths[start] is not none
     invariant every node, found in paths {
       if found is some(path) {
         excess[node] >= 0
@@ -271,8 +259,6 @@ fn Flow.lower_error(self, edit cents: [Int]) {
   claim never panics
 
   loop {
-    invariant @is_near(cents) and @balances(cents)
-
     turns = @turns(cents)
     cycle = cycle_with_less_error(turns, @node_count) else {
       proof heights_show_the_least(self, cents, turns)
@@ -299,11 +285,6 @@ fn Flow.turn_along(self, edit cents: [Int], turns: [Turn], walk: [Int]) {
   for step, at in walk {
     invariant @is_near(cents)
       and every later in step..walk.size { cents[walk[later]] == (old cents)[walk[later]] }
-    invariant every node in 0..@node_count {
-      reached = if step == 0 { to } else { turns[walk[step - 1]].from }
-      @net(cents, node, cents.size)
-        == @net(old cents, node, cents.size) + Int(node == to) - Int(node == reached)
-    }
 
     spec before = cents
     cents[at] += turns[at].change

@@ -31,6 +31,8 @@ pub fn propose(take exact: Settlement) -> Plan {
 
   amounts = rounding.round_payments(exact)
   plan = checked(exact, amounts)
+
+  // This step is what shows that the panic below is never reached.
   prove plan is not none
   plan else panic("rounding moves no amount by a whole cent")
 }
@@ -193,8 +195,6 @@ pub proof fn totals_fit(plan: Plan) {
 
   prove plan.payments.sum(payment => payment.debt.amount)
     == plan.exact.book.debts.sum(debt => debt.amount)
-  prove plan.payments.sum(payment => payment.paid)
-    <= plan.payments.sum(payment => payment.debt.amount)
   prove every party in 0..plan.accounts.size {
     paid_to(plan.payments, party) <= plan.payments.sum(payment => payment.paid)
   }

@@ -80,9 +80,7 @@ pub fn round_payments(exact: Settlement) -> List<Cents> {
   rounded = money.round()
   proof payments_are_a_rounding(exact, money, rounded)
   proof payments_have_least_error(exact, money, rounded)
-  payments = rounded[..exact.book.debts.size].map(cents => Cents(cents))
-  prove payments.map(cents => Int(cents)) == rounded[..exact.book.debts.size]
-  payments
+  rounded[..exact.book.debts.size].map(cents => Cents(cents))
 }
 
 // The payments come first, in the order of the debts.

@@ -46,7 +46,6 @@ pub fn Settlement.standing(self, party: Size) -> Standing {
     @shares.paid_to(@book.debts, party) < @book.is_owed(party) * @shares.scale()
   }
 
-  proof clearing.receives_no_more_than_it_is_owed(@book, @shares, party)
   if @positions[party].surplus() < 0 { return :short_on_its_own }
 
   is_whole = @shares.numerators[party].compare(@shares.denominator) == 0

@@ -109,12 +109,10 @@ fn eliminate_party(
   claim are_reduced(book, short + [party], rows)
     and result.value() == determinant_of(book, short + [party])
 
-  proof last_step(book, short, party)
   proof rescaling_is_exact(book, short, party, rows[party])
   pivot_row = rows[party].rescaled(determinant)
   proof rescaled_row_is_latest(book, short, party, rows[party], pivot_row)
   for at, other in others {
-    invariant rows.size == book.parties.size
     invariant every each, row in rows {
       if others[..at].has(each) {
         is_reduced(book, short + [party], each, row)
@@ -129,7 +127,6 @@ fn eliminate_party(
     proof eliminated_row_is_reduced(book, short, party, pivot_row, other, before, rows[other])
   }
 
-  prove every at in 0..=short.size { (short + [party])[..at] == short[..at] }
   pivot_row.pivot(party)
 }
 
@@ -173,11 +170,9 @@ fn substitute_back(book: Book, rows: [Row], eliminated: [Int], determinant: Inte
     and point_of(book, result) == solution(book, eliminated)
 
   spec point = solution(book, eliminated)
-  proof elimination_facts(book, eliminated)
   proof cramers_rule(book, eliminated, book.parties.size)
   var unpaid = List.filled(book.parties.size, Integer.from_int(0))
   for at, party in reverse eliminated {
-    invariant unpaid.size == book.parties.size
     invariant every other, part in unpaid {
       eliminated[..at].has(other) or part.value() == item(point, other)
     }
@@ -204,10 +199,6 @@ fn substitute_back(book: Book, rows: [Row], eliminated: [Int], determinant: Inte
   shares = Shares {
     numerators: unpaid.map(part => determinant.sub(part)),
     denominator: determinant,
-  }
-
-  prove every at in 0..point.size { point_of(book, shares)[at] == point[at] } by {
-    prove item(point_of(book, shares), at) == item(point, at)
   }
 
   shares

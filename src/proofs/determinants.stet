@@ -102,7 +102,6 @@ proof fn expand_twice(book: Book, rest: [Int], chosen: [Bool], a: Int, b: Int, j
     spec left = chosen.with_item_at(j, false)
     spec inner = cofactors(book, rest, left)
     spec factor = negated_if(is_odd(chosen, j), coefficient(book, b, j))
-    prove (rest + [a])[..rest.size] == rest
     prove laplace(book, rest + [a], left) == keeps(book, a, inner)
     prove keeps(book, a, inner) == columns.sum(i => coefficient(book, a, i) * item(inner, i))
     prove every i in 0..chosen.size {
@@ -124,22 +123,6 @@ proof fn expand_twice(book: Book, rest: [Int], chosen: [Bool], a: Int, b: Int, j
   }
 }
 
-proof fn swapping_negates_a_term(
-  book: Book,
-  rest: [Int],
-  chosen: [Bool],
-  a: Int,
-  i: Int,
-  b: Int,
-  j: Int,
-) {
-  require 0 <= i < chosen.size, 0 <= j < chosen.size
-  claim double_term(book, rest, chosen, a, i, b, j) == -double_term(book, rest, chosen, b, j, a, i)
-
-  prove chosen.with_item_at(j, false).with_item_at(i, false)
-    == chosen.with_item_at(i, false).with_item_at(j, false)
-}
-
 proof fn swapping_rows_negates(book: Book, rest: [Int], chosen: [Bool], a: Int, b: Int) {
   claim keeps(book, b, cofactors(book, rest + [a], chosen))
     == -keeps(book, a, cofactors(book, rest + [b], chosen))
@@ -159,11 +142,6 @@ proof fn swapping_rows_negates(book: Book, rest: [Int], chosen: [Bool], a: Int, 
       == columns.sum(j => double_term(book, rest, chosen, a, i, b, j))
   } by {
     expand_twice(book, rest, chosen, b, a, i)
-    prove every j in 0..chosen.size {
-      double_term(book, rest, chosen, a, i, b, j) == -double_term(book, rest, chosen, b, j, a, i)
-    } by {
-      swapping_negates_a_term(book, rest, chosen, a, i, b, j)
-    }
 
     sum_scaled(
       columns,
@@ -180,12 +158,6 @@ proof fn swapping_rows_negates(book: Book, rest: [Int], chosen: [Bool], a: Int, 
     i => -(coefficient(book, a, i) * item(with_b, i)),
     j => coefficient(book, b, j) * item(with_a, j),
   )
-  sum_scaled(
-    columns,
-    -1,
-    i => coefficient(book, a, i) * item(with_b, i),
-    i => -(coefficient(book, a, i) * item(with_b, i)),
-  )
 }
 
 // A determinant with a repeated row is 0, so the cofactors solve each of their own rows.
@@ -196,14 +168,11 @@ proof fn cofactors_solve(book: Book, parties: [Int], chosen: [Bool], party: Int)
 
   spec rest = parties[..parties.size - 1]
   spec last = parties[parties.size - 1]
-  prove parties == rest + [last]
   swapping_rows_negates(book, rest, chosen, last, party)
   if party != last {
     spec swapped = cofactors(book, rest + [party], chosen)
-    prove (rest + [party])[..rest.size] == rest
     prove every column in 0..chosen.size { item(swapped, column) == 0 } by {
       cofactors_solve(book, rest, chosen.with_item_at(column, false), party)
-      prove laplace(book, rest + [party], chosen.with_item_at(column, false)) == 0
       prove item(swapped, column) == cofactor(book, rest + [party], chosen, column)
     }
 

@@ -75,12 +75,6 @@ proof fn balance_has_no_climb(flow: Flow, amounts: [Int], heights: [Int]) {
   claim flow.climb(amounts, heights, flow.transfers.size) == 0
 
   climb_by_nodes(flow, amounts, heights, flow.transfers.size)
-  sum_bounds(
-    range_list(0, flow.node_count),
-    node => item(heights, node) * flow.net(amounts, node, flow.transfers.size),
-    0,
-    0,
-  )
 }
 
 pub proof fn nets_add_up_to_nothing(flow: Flow, amounts: [Int]) {
@@ -108,12 +102,7 @@ proof fn no_excess_means_balance(flow: Flow, cents: [Int]) {
 
   claim flow.balances(cents)
 
-  spec nodes = range_list(0, flow.node_count)
   nets_add_up_to_nothing(flow, cents)
-  sum_scaled(nodes, -1, node => flow.net(cents, node, count), node => -flow.net(cents, node, count))
-  prove every node in 0..flow.node_count { flow.net(cents, node, count) == 0 } by {
-    term_is_at_most_the_sum(nodes, node, each => -flow.net(cents, each, count))
-  }
 }
 
 proof fn term_is_at_most_the_sum(xs: [Int], at: Int, f: fn(Int) -> Int) {
@@ -145,13 +134,6 @@ proof fn excess_has_a_way_out(flow: Flow, cents: [Int], turns: [Turn], inside: [
   } {
     spec scale = flow.scale.value()
     spec all = range_list(0, count)
-    prove every at in 0..count {
-      scale * (item(cents, at) * flow.rise(inside, at))
-        <= item(flow.exact(), at) * flow.rise(inside, at)
-    } by {
-      prove flow.is_turn(cents, at, turns[at])
-      prove flow.error(cents, at) * flow.rise(inside, at) >= 0
-    }
 
     sum_le(
       all,
@@ -165,6 +147,8 @@ proof fn excess_has_a_way_out(flow: Flow, cents: [Int], turns: [Turn], inside: [
       at => scale * (item(cents, at) * flow.rise(inside, at)),
     )
     balance_has_no_climb(flow, flow.exact(), inside)
+
+    // No more cents go into the group than come out.
     prove flow.climb(cents, inside, count) <= 0
     climb_by_nodes(flow, cents, inside, count)
     term_is_at_most_the_sum(
@@ -198,6 +182,8 @@ proof fn no_other_has_less_error(
     prove flow.is_turn(cents, at, turns[at])
     prove -flow.scale.value() < flow.error(cents, at) < flow.scale.value()
       and -flow.scale.value() < flow.error(other, at) < flow.scale.value()
+
+    // Only two whole numbers of cents are near an amount.
     prove item(other, at) == item(cents, at)
       or item(other, at) == item(cents, at) + turns[at].change
   }

@@ -123,13 +123,10 @@ proof fn determinant_is_laplace(book: Book, short: [Int]) {
 
   if short.last() is some(last) {
     spec rest = short[..short.size - 1]
-    prove short == rest + [last]
     prove columns_of(book, short) == columns_of(book, rest).with_item_at(last, true)
     spec point = cofactors(book, rest, columns_of(book, short))
     blend_is_linear(book, 1, point, 0, point)
     blend_is_linear(book, -1, point, 0, point)
-    prove expanded == keeps(book, last, point)
-    prove determinant_of(book, short) == keeps(book, last, cramer(book, rest, last))
   }
 }
 
@@ -158,7 +155,6 @@ proof fn cramers_rule(book: Book, short: [Int], column: Int) {
 
   blend_is_linear(book, 1, unsigned, 0, unsigned)
   blend_is_linear(book, -1, unsigned, 0, unsigned)
-  prove point == blend(1, unsigned, 0, unsigned) or point == blend(-1, unsigned, 0, unsigned)
 }
 
 // With no constants, and no unpaid fraction of its own, a party can only lose by the others'.
@@ -167,12 +163,6 @@ proof fn only_loses(book: Book, party: Int, point: [Int]) {
   require item(point, party) == 0, item(point, book.parties.size) == 0
   require every at in 0..point.size { item(point, at) >= 0 }
   claim keeps(book, party, point) <= 0
-
-  prove every at in 0..point.size { coefficient(book, party, at) * item(point, at) <= 0 } by {
-    prove at == party or at == book.parties.size or coefficient(book, party, at) <= 0
-  }
-
-  sum_le(range_list(0, point.size), at => coefficient(book, party, at) * item(point, at), _ => 0)
 }
 
 // With no constants, if nobody else's fraction is negative and the short parties keep at least
@@ -190,7 +180,6 @@ proof fn stays_positive(book: Book, short: [Int], point: [Int]) {
 
   if short.last() is some(last) {
     spec rest = short[..short.size - 1]
-    prove short == rest + [last]
     prove is_elimination(book, rest)
       and falls_short(book, rest, last)
       and minor(book, rest, last, last) > 0
@@ -200,12 +189,10 @@ proof fn stays_positive(book: Book, short: [Int], point: [Int]) {
     elimination_facts(book, rest)
     cramers_rule(book, rest, last)
     blend_is_linear(book, scale, point, -item(point, last), unit)
-    prove item(without_last, last) == 0
     stays_positive(book, rest, without_last)
     only_loses(book, last, without_last)
-    prove keeps(book, last, unit) > 0
-    prove scale * keeps(book, last, point) >= 0
-    prove item(point, last) * keeps(book, last, unit) >= 0
+
+    // The last party's own term has to make up for what it loses, and that term is positive.
     prove item(point, last) >= 0
     stays_positive(book, rest, point)
   }
@@ -222,9 +209,6 @@ proof fn solution_is_unique(book: Book, short: [Int], first: [Int], second: [Int
   blend_is_linear(book, 1, second, -1, first)
   stays_positive(book, short, blend(1, first, -1, second))
   stays_positive(book, short, blend(1, second, -1, first))
-  prove every at in 0..first.size { first[at] == second[at] } by {
-    prove item(first, at) == item(second, at)
-  }
 }
 
 // Eliminating one more party blends two of the earlier points.
@@ -253,7 +237,6 @@ proof fn next_point(book: Book, short: [Int], next: Int, column: Int) {
   cramers_rule(book, short + [next], column)
   blend_is_linear(book, scale, after, 0, after)
   blend_is_linear(book, pivot, earlier, factor, unit)
-  prove pivot == keeps(book, next, unit) and factor == -keeps(book, next, earlier)
   prove keeps(book, next, blend(pivot, earlier, factor, unit)) == 0
   solution_is_unique(
     book,
@@ -269,8 +252,6 @@ proof fn last_step(book: Book, short: [Int], next: Int) {
       and falls_short(book, short, next)
       and minor(book, short, next, next) > 0)
   claim determinant_of(book, short + [next]) == minor(book, short, next, next)
-
-  prove (short + [next])[..short.size] == short
 }
 
 // Sylvester's identity, which is one step of Bareiss's elimination.
@@ -282,12 +263,9 @@ proof fn sylvester(book: Book, short: [Int], next: Int, party: Int, column: Int)
     == minor(book, short, party, column) * minor(book, short, next, next)
       - minor(book, short, party, next) * minor(book, short, next, column)
 
-  last_step(book, short, next)
   if not (short + [next]).has(column) {
     spec after = cramer(book, short + [next], column)
     next_point(book, short, next, column)
-    cramers_rule(book, short, column)
-    cramers_rule(book, short, next)
     blend_is_linear(book, determinant_of(book, short), after, 0, after)
     blend_is_linear(
       book,
@@ -296,12 +274,5 @@ proof fn sylvester(book: Book, short: [Int], next: Int, party: Int, column: Int)
       -minor(book, short, next, column),
       cramer(book, short, next),
     )
-    prove minor(book, short + [next], party, column) == keeps(book, party, after)
-    prove minor(book, short, party, column) == keeps(book, party, cramer(book, short, column))
-    prove minor(book, short, party, next) == keeps(book, party, cramer(book, short, next))
-  } else {
-    prove minor(book, short + [next], party, column) == 0
-    prove column == next
-      or (minor(book, short, party, column) == 0 and minor(book, short, next, column) == 0)
   }
 }

@@ -10,8 +10,6 @@ proof fn only_digits_are_left(whole: [u8]) {
   claim are_digits(whole.replace(",", ""))
 
   if whole.cut(',').1 is some(groups) { groups_are_digits(groups) }
-  prove has_only_digits_and_commas(whole)
-  commas_are_removed(whole)
 }
 
 proof fn groups_are_digits(groups: [u8]) {
@@ -20,18 +18,5 @@ proof fn groups_are_digits(groups: [u8]) {
   decreases groups.size
 
   end = groups.find_or_end(',')
-  prove are_digits(groups.parts(',')[0])
-  if end < groups.size {
-    prove groups.parts(',')[1..] == groups[end + 1..].parts(',')
-    groups_are_digits(groups[end + 1..])
-  }
-}
-
-proof fn commas_are_removed(text: [u8]) {
-  require has_only_digits_and_commas(text)
-  claim every byte in text.replace(",", "") { '0' <= byte <= '9' }
-  claim if text.size > 0 and text[0] != ',' { text.replace(",", "").size > 0 }
-  decreases text.size
-
-  if text.find_bytes(",") is some(at) { commas_are_removed(text[at + 1..]) }
+  if end < groups.size { groups_are_digits(groups[end + 1..]) }
 }

@@ -45,15 +45,6 @@ spec fn are_payments_of(book: Book, amounts: [Int], payments: [Payment]) -> Bool
   }
 }
 
-proof fn same_totals(book: Book, amounts: [Int], payments: [Payment], party: Int, count: Int) {
-  require are_payments_of(book, amounts, payments), 0 <= count <= payments.size
-  claim rounding.sent(book, amounts, party, count) == paid_by(payments[..count], party)
-  claim rounding.received(book, amounts, party, count) == paid_to(payments[..count], party)
-  decreases count
-
-  if count > 0 { same_totals(book, amounts, payments, party, count - 1) }
-}
-
 proof fn roundings_stay_close(
   exact: Settlement,
   amounts: [Int],
@@ -66,7 +57,5 @@ proof fn roundings_stay_close(
   prove every party in 0..accounts.size {
     rounding.sent(exact.book, amounts, party, payments.size) == accounts[party].pays
       and rounding.received(exact.book, amounts, party, payments.size) == accounts[party].receives
-  } by {
-    same_totals(exact.book, amounts, payments, party, payments.size)
   }
 }

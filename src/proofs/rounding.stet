@@ -122,15 +122,13 @@ proof fn three_more(exact: Settlement, money: Flow, amounts: [Int], party: Int, 
 
   spec at = cash_at(exact.book, party)
   claim money.net(amounts, node, at + 3)
-      == money.net(amounts, node, at)
-        + (if node == 2 * party + 1 {
-          item(amounts, at) - item(amounts, at + 1) - item(amounts, at + 2)
-        } else {
-          0
-        })
-        + (if node == 2 * party + 2 { item(amounts, at + 1) } else { 0 }) by {
-    unfold money.net(amounts, node, at + 3) 3
-  }
+    == money.net(amounts, node, at)
+      + (if node == 2 * party + 1 {
+        item(amounts, at) - item(amounts, at + 1) - item(amounts, at + 2)
+      } else {
+        0
+      })
+      + (if node == 2 * party + 2 { item(amounts, at + 1) } else { 0 })
 }
 
 // The amounts of a party's totals are what its payments add up to.
@@ -156,12 +154,7 @@ proof fn balance_means_adding_up(exact: Settlement, money: Flow, amounts: [Int])
   }
 
   if every party in 0..size { adds_up(exact.book, amounts, party) } {
-    prove every node in 1..money.node_count {
-      money.net(amounts, node, money.transfers.size) == 0
-    } by {
-      prove adds_up(exact.book, amounts, (node - 1) / 2)
-      prove node == 2 * ((node - 1) / 2) + 1 or node == 2 * ((node - 1) / 2) + 2
-    }
+    prove every node in 1..money.node_count { money.net(amounts, node, money.transfers.size) == 0 }
 
     flow.nets_add_up_to_nothing(money, amounts)
     sum_differs_at(
@@ -170,7 +163,6 @@ proof fn balance_means_adding_up(exact: Settlement, money: Flow, amounts: [Int])
       node => money.net(amounts, node, money.transfers.size),
       _ => 0,
     )
-    prove money.net(amounts, bank, money.transfers.size) == 0
   }
 }
 
@@ -190,7 +182,6 @@ proof fn exact_flow_balances(exact: Settlement, money: Flow) {
   claim money.balances(money.exact())
 
   prove every party in 0..exact.book.parties.size { adds_up(exact.book, money.exact(), party) } by {
-    prove has_totals(exact, money.transfers, party)
     exact_totals(exact, money, party, exact.book.debts.size)
   }
 
@@ -230,11 +221,7 @@ proof fn payments_are_a_rounding(exact: Settlement, money: Flow, cents: [Int]) {
     spec at = cash_at(book, party)
     only_payments_count(book, cents, payments, party, book.debts.size)
     prove has_totals(exact, money.transfers, party) and adds_up(book, cents, party)
-    prove every each in at..at + 3 { -shares.scale() < money.error(cents, each) < shares.scale() }
     prove money.error(cents, at) == (book.cash(party) - item(cents, at)) * shares.scale()
-    prove item(cents, at) == book.cash(party)
-    prove money.error(cents, at + 1)
-      == shares.paid_by(book.debts, party) - item(cents, at + 1) * shares.scale()
     prove money.error(cents, at + 2)
       == shares.funds(book, party)
         - shares.paid_by(book.debts, party)
@@ -283,19 +270,14 @@ proof fn a_rounding_rounds_the_flow(exact: Settlement, money: Flow, payments: [I
   }
 
   balance_means_adding_up(exact, money, all)
-  prove every at in 0..book.debts.size { -scale < money.error(all, at) < scale } by {
-    prove money.error(all, at) == exact.shares.paid_on(book.debts[at]) - payments[at] * scale
-  }
 
   prove every at in book.debts.size..all.size { -scale < money.error(all, at) < scale } by {
     spec party = (at - book.debts.size) / 3
     spec first = cash_at(book, party)
     totals_of(book, payments, party, book.parties.size)
     prove has_totals(exact, money.transfers, party)
-    prove money.error(all, first) == 0
     prove -scale < money.error(all, first + 1) < scale
     prove -scale < money.error(all, first + 2) < scale
-    prove at == first or at == first + 1 or at == first + 2
   }
 }
 
@@ -310,9 +292,6 @@ proof fn only_payments_have_error(exact: Settlement, money: Flow, amounts: [Int]
   } by {
     spec party = (at - payments.size) / 3
     prove has_totals(exact, money.transfers, party)
-    prove at == cash_at(exact.book, party)
-      or at == cash_at(exact.book, party) + 1
-      or at == cash_at(exact.book, party) + 2
   }
 
   sum_bounds(
@@ -326,8 +305,6 @@ proof fn only_payments_have_error(exact: Settlement, money: Flow, amounts: [Int]
     at => money.payment_error(amounts, at),
     at => error_on(exact, payments, at),
   )
-  prove range_list(0, money.transfers.size)
-    == range_list(0, payments.size) + range_list(payments.size, money.transfers.size)
 }
 
 proof fn payments_have_least_error(exact: Settlement, money: Flow, cents: [Int]) {
@@ -345,9 +322,6 @@ proof fn payments_have_least_error(exact: Settlement, money: Flow, cents: [Int])
       total_error(exact, payments) <= total_error(exact, other.items)
     }
   } by {
-    spec all = Numbers { items: with_totals(exact.book, other.items, exact.book.parties.size) }
     a_rounding_rounds_the_flow(exact, money, other.items)
-    only_payments_have_error(exact, money, all.items, other.items)
-    prove money.total_error(cents) <= money.total_error(all.items)
   }
 }

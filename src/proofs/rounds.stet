@@ -42,7 +42,6 @@ proof fn who_falls_short(book: Book, short: [Int], was_short: [Bool], shares: Sh
     keeps_its_funds(book, shares, each)
   }
 
-  prove every each in 0..book.parties.size { was_short[each] or item(point, each) == 0 }
   blend_is_linear(book, scale, point, 0, point)
   blend_is_linear(book, shares.scale(), ours, 0, ours)
   solution_is_unique(
@@ -52,9 +51,6 @@ proof fn who_falls_short(book: Book, short: [Int], was_short: [Bool], shares: Sh
     blend(shares.scale(), ours, 0, ours),
   )
   keeps_its_funds(book, shares, party)
-  prove not was_short[party]
-  prove scale * keeps(book, party, point)
-    == shares.scale() * minor(book, short, party, book.parties.size)
 }
 
 proof fn adds_who_falls_short(book: Book, short: [Int], was_short: [Bool], is_short: [Bool]) {

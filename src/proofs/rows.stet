@@ -70,8 +70,6 @@ proof fn first_row_is_reduced(book: Book, party: Int, row: Row) {
   require 0 <= party < book.parties.size, is_first_row(book, book.debts, party, row)
   claim is_reduced(book, [], party, row)
 
-  prove determinant_of(book, []) == 1
-
   first_minors(book, party, book.parties.size)
   prove every other in 0..book.parties.size {
     row.term(other) == minor(book, [], party, other)
@@ -91,8 +89,6 @@ proof fn constant_tells_who_falls_short(book: Book, short: [Int], party: Int, ro
     not short.has(party),
     is_reduced(book, short, party, row)
   claim (row.constant.value() < 0) == falls_short(book, short, party)
-
-  elimination_facts(book, short)
 }
 
 // The row at the latest determinant's scale, where its terms are the minors themselves.
@@ -112,11 +108,6 @@ proof fn rescaling_is_exact(book: Book, short: [Int], party: Int, row: Row) {
   require is_reduced(book, short, party, row)
   claim row.can_rescale(determinant_of(book, short))
 
-  multiple_divides(
-    row.scale.value(),
-    minor(book, short, party, book.parties.size),
-    row.constant.value() * determinant_of(book, short),
-  )
   prove every other: Int {
     divides(row.scale.value(), row.term(other) * determinant_of(book, short))
   } by {
@@ -155,11 +146,7 @@ proof fn crossing(
     == scale * minor(book, short + [next], party, column)
 
   last_step(book, short, next)
-  elimination_facts(book, short)
   sylvester(book, short, next, party, column)
-  prove (entry * minor(book, short, next, next) - factor * minor(book, short, next, column))
-      * determinant_of(book, short)
-    == scale * minor(book, short + [next], party, column) * determinant_of(book, short)
 }
 
 proof fn crossed_row(book: Book, short: [Int], next: Int, pivot_row: Row, party: Int, row: Row) {
@@ -175,7 +162,6 @@ proof fn crossed_row(book: Book, short: [Int], next: Int, pivot_row: Row, party:
     crossing(book, short, next, party, other, scale, row.term(other), row.term(next))
   }
 
-  last_step(book, short, next)
   crossing(book, short, next, party, book.parties.size, scale, row.constant.value(), row.term(next))
 }
 
@@ -192,22 +178,6 @@ proof fn eliminating_is_exact(
   claim row.can_eliminate(next, pivot_row)
 
   crossed_row(book, short, next, pivot_row, party, row)
-  multiple_divides(
-    row.scale.value(),
-    minor(book, short + [next], party, book.parties.size),
-    row.crossed_constant(next, pivot_row),
-  )
-  prove every other: Int {
-    divides(row.scale.value(), row.crossed_term(next, pivot_row, other))
-  } by {
-    spec quotient = if 0 <= other < book.parties.size {
-      minor(book, short + [next], party, other)
-    } else {
-      0
-    }
-
-    multiple_divides(row.scale.value(), quotient, row.crossed_term(next, pivot_row, other))
-  }
 }
 
 proof fn eliminated_row_is_reduced(
@@ -231,9 +201,6 @@ proof fn eliminated_row_is_reduced(
   prove pivot_row.term(next) == determinant_of(book, short + [next])
   if row.terms.has(next) {
     prove after.constant.value() == minor(book, short + [next], party, book.parties.size)
-    prove every other in 0..book.parties.size {
-      after.term(other) == minor(book, short + [next], party, other)
-    }
   }
 }
 
@@ -254,7 +221,6 @@ proof fn minors_add_up(book: Book, short: [Int], party: Int, point: [Int]) {
     spec factor = -minor(book, rest, party, last)
     prove short == rest + [last]
     last_step(book, rest, last)
-    elimination_facts(book, rest)
     minors_add_up(book, rest, party, point)
     minors_add_up(book, rest, last, point)
     prove every at in 0..point.size {
@@ -287,12 +253,6 @@ proof fn minors_add_up(book: Book, short: [Int], party: Int, point: [Int]) {
     } by {
       first_minors(book, party, at)
     }
-
-    sum_same(
-      columns,
-      at => minor(book, short, party, at) * item(point, at),
-      at => coefficient(book, party, at) * item(point, at),
-    )
   }
 }
 
@@ -302,10 +262,7 @@ proof fn earlier_step(book: Book, short: [Int], at: Int) {
   claim minor(book, short[..at], short[at], short[at]) > 0
   decreases short.size
 
-  if at < short.size - 1 {
-    earlier_step(book, short[..short.size - 1], at)
-    prove short[..short.size - 1][..at] == short[..at]
-  }
+  if at < short.size - 1 { earlier_step(book, short[..short.size - 1], at) }
 }
 
 // A short party's row comes to 0 at the solution, and names nobody who was eliminated before it.

@@ -118,12 +118,6 @@ proof fn at_most_all_unpaid(book: Book, short: [Int], point: [Int]) {
   prove every at in 0..point.size { item(ones, at) == 1 }
   prove every party in 0..book.parties.size { keeps(book, party, ones) >= 0 } by {
     keeps_the_rest(book, party, ones)
-    sum_bounds(
-      book.debts,
-      debt => if debt.creditor == party { debt.amount * (1 - item(ones, debt.debtor)) } else { 0 },
-      0,
-      0,
-    )
   }
 
   blend_is_linear(book, scale, ones, -1, point)
@@ -143,9 +137,6 @@ proof fn can_eliminate(book: Book, short: [Int], next: Int) {
   cramers_rule(book, short, book.parties.size)
   blend_is_linear(book, 1, solution(book, short), 1, cramer(book, short, next))
   at_most_all_unpaid(book, short, paying_nothing)
-  prove item(paying_nothing, next) == item(paying_nothing, book.parties.size)
-  prove keeps(book, next, paying_nothing) >= 0
-  last_step(book, short, next)
 }
 
 // Eliminating one party can't make another able to pay.
@@ -153,15 +144,10 @@ proof fn stays_short(book: Book, short: [Int], next: Int, party: Int) {
   require is_elimination(book, short + [next]), falls_short(book, short, party), party != next
   claim falls_short(book, short + [next], party)
 
-  last_step(book, short, next)
-  elimination_facts(book, short)
   cramers_rule(book, short, next)
   stays_positive(book, short, cramer(book, short, next))
   only_loses(book, party, cramer(book, short, next))
-  prove minor(book, short, party, next) <= 0
   sylvester(book, short, next, party, book.parties.size)
-  prove minor(book, short, party, book.parties.size) * minor(book, short, next, next) < 0
-  prove minor(book, short, party, next) * minor(book, short, next, book.parties.size) >= 0
 }
 
 proof fn short_parties_leave_some_unpaid(book: Book, short: [Int]) {
@@ -178,17 +164,12 @@ proof fn short_parties_leave_some_unpaid(book: Book, short: [Int]) {
     spec pivot = minor(book, rest, last, last)
     spec gap = -minor(book, rest, last, constants)
     spec unit = cramer(book, rest, last)
-    prove short == rest + [last]
     last_step(book, rest, last)
-    elimination_facts(book, rest)
     short_parties_leave_some_unpaid(book, rest)
     cramers_rule(book, rest, last)
     cramers_rule(book, rest, constants)
-    cramers_rule(book, short, constants)
     stays_positive(book, rest, unit)
     at_most_all_unpaid(book, rest, solution(book, rest))
-    prove keeps(book, last, solution(book, rest)) < 0
-    prove book.owes(last) > 0
     next_point(book, rest, last, constants)
     blend_is_linear(
       book,
@@ -201,9 +182,6 @@ proof fn short_parties_leave_some_unpaid(book: Book, short: [Int]) {
     prove every party in short { item(solution(book, short), party) > 0 } by {
       prove determinant_of(book, rest) * item(solution(book, short), party)
         == pivot * item(solution(book, rest), party) + gap * item(unit, party)
-      prove pivot * item(solution(book, rest), party) + gap * item(unit, party) > 0 by {
-        cases party == last
-      }
     }
   }
 }
@@ -270,9 +248,6 @@ proof fn final_solution_clears(book: Book, short: [Int], shares: Shares) {
     }
   } by {
     keeps_its_funds(book, shares, party)
-    prove not falls_short(book, short, party)
-    prove short.has(party)
-      or minor(book, short, party, book.parties.size) == keeps(book, party, solution(book, short))
   }
 }
 
@@ -283,7 +258,6 @@ proof fn no_other_pays_more(book: Book, short: [Int], ours: Shares, other: Share
   }
 
   spec less_paid = blend(ours.scale(), point_of(book, other), -other.scale(), point_of(book, ours))
-  elimination_facts(book, short)
   cramers_rule(book, short, book.parties.size)
   blend_is_linear(book, ours.scale(), point_of(book, other), -other.scale(), point_of(book, ours))
   prove every party in 0..book.parties.size {
@@ -293,10 +267,6 @@ proof fn no_other_pays_more(book: Book, short: [Int], ours: Shares, other: Share
   }
 
   stays_positive(book, short, less_paid)
-  prove every party in 0..book.parties.size {
-    item(less_paid, party)
-      == ours.numerator(party) * other.scale() - other.numerator(party) * ours.scale()
-  }
 }
 
 proof fn final_solution_pays_the_most(book: Book, short: [Int], ours: Shares) {
