@@ -13,6 +13,8 @@
 5. A party is called short on its own only if it couldn't pay even with all that it's owed. Any other short party is called dragged down.
 6. Rounding to cents moves no payment by a whole cent, makes or loses no money, and still keeps rules 1 and 2.
 7. No line of the planner's file is skipped or guessed at. A mistake is reported with its line, and no settlement is printed.
+8. The report shows the plan's own figures. The nets add up to 0, and nobody's net is more than their cash can pay.
+9. Every short party has the round in which it fell short, and nobody else has one.
 
 ## Other rules
 - Names that differ only in case or spacing are the same party, which is shown as its `has` line spells it. A name can't include the lower-case words `has` or `owes`, and a line can't have control characters outside its comment.

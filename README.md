@@ -69,12 +69,36 @@ A hundred parties who all owe each other take under a second, and two hundred ab
 
 ## What's proved, checked and tested
 
-**Checked on every run.** The solver and the rounding aren't proved. Their answers are checked before anything is printed, and a failed check would stop the program. It's proved that answers which pass the checks keep these promises:
+### Proved
 
-- In the exact settlement, nobody pays more than they owe, or more than they have and receive. Anyone who can pay in full does so. A party that falls short pays all that it has and receives, and gives every creditor the same fraction of their claim (src/clearing.stet).
+The proofs take Stet's libraries at their word, and suppose that there's enough memory and stack.
+
+**Reading** (src/statement.stet, src/money.stet, src/reader.stet). If a file is accepted, each of its lines is either blank but for a comment, or is counted once, with the names and the amount that it spells. The book has exactly the cash of the `has` lines. Each debt is the total of the `owes` lines for its debtor and creditor, and no such line is left out. An amount is refused only if it's malformed or too large.
+
+**The exact settlement** (src/settlement.stet, src/clearing.stet). The solver finishes without a crash on every book, and in its answer:
+
+- Nobody pays more than they owe, or more than they have and receive. Anyone who can pay in full does so. A party that falls short pays all that it has and receives, and gives every creditor the same fraction of their claim.
 - No other settlement that's proportional and affordable has any party pay a larger fraction of its debts (src/greatest.stet).
-- In cents, each payment is less than a cent from the exact one, and so is what each party pays in all and what it keeps. Still nobody pays more than they owe or more than they have and receive, anyone who can pay in full does so, a short party keeps nothing, and no money is made or lost (src/plan.stet).
+- A party is classed as short on its own exactly when its cash and all that it's owed come to less than it owes. Any other party that can't pay in full is classed as dragged down, and its debtors really do pay it less than they owe.
+- Every short party has a round, and nobody else does. Round 1 has those who are short on their own. Each later one adds exactly those who can't pay when the parties that are already short pay all they can, and the rest pay in full (src/rounds.stet).
 
-**Proved.** A party is classed as short on its own exactly when its cash and all that it's owed come to less than it owes. Any other party that can't pay in full is classed as dragged down, and its debtors really do pay it less than they owe in the exact settlement (src/settlement.stet).
+**The payments in cents** (src/rounding.stet, src/plan.stet).
 
-**Only tested.** Reading the file, laying out the report, the round numbers, the choice of which payments to round up, and that the checks always pass. The tests compare small books with a slow model that tries every set of short parties, and check large ones with Python's fractions.
+- Each payment is less than a cent from the exact one, and so is what each party pays in all, its net and what it keeps. No other rounding that stays that close has less error in its payments, added up.
+- Still nobody pays more than they owe or more than they have and receive, anyone who can pay in full does so, a short party keeps nothing, and no money is made or lost.
+- Settling through one pot works. Nobody pays in more than their cash, and the pot ends empty.
+
+**The report** (src/report.stet, src/main.stet). The summary line and every cell of the four main tables have the right text, under the right column. Each debt and each party has one row, and each short party has one in the table for its class. A run that settles a file and exits with 0 has printed just the report, made from the book that it read. After a mistake in a line, nothing is printed on standard output.
+
+### Checked on every run
+
+The exact settlement and the cents are checked against their rules once more before they're printed. It's proved that the answers keep those rules, so the checks only guard against a fault in the compiler or a library.
+
+### Only tested
+
+- That a correct file is accepted as a whole and read without a crash, that a mistake is given the right line and message, and that the order of the lines changes nothing.
+- Where a line ends, which characters are spaces or unusual line breaks, and which names are the same party. The proofs use the same definitions as the code.
+- That the rounding finishes without a crash. It starts from a library's minimum-cost flow, which isn't proved not to panic, and its search for less error isn't proved to end. Nor are its sums all proved not to overflow.
+- The titles and headings, lining the cells up and putting the tables together, the fractions of `--exact`, the command line, and getting the file's bytes.
+
+The tests compare small books with a slow model, which tries every set of short parties and every way to round, and read each cell back from the report. test/large.py solves large books again with Python's fractions, round by round. It checks every cell, that the settlement pays the most, and that the rounding has the least error.
