@@ -56,6 +56,16 @@ test "an unusual line break can't hide a debt in a comment, or join two lines" {
   expect problem_in("{before}{line_break}Ann owes Bo 5") == :unusual_line_break
 }
 
+test "an invisible character doesn't make a second party" {
+  expect problem_in("Ann\u{200b} has 3") == :second_cash_line("Ann\u{200b}")
+  expect problem_in("Ann\u{200b} owes Bo 8") is none
+  expect problem_in("\u{200b} has 3") == :not_a_statement
+}
+
+test "a comment stays a comment when files with byte-order marks are joined" {
+  expect read_book("\u{feff}Ann has 1\n\u{feff}# Bo has 2\n") == read_book("Ann has 1")
+}
+
 test "every line counts, in any order" (sketch: Sketch, seed: u64) {
   written = sketch.book()
   var lines = written.parties.map(party => "{party.name} has {money.show(party.cash)}")
