@@ -66,6 +66,42 @@ test "a comment stays a comment when files with byte-order marks are joined" {
   expect read_book("\u{feff}Ann has 1\n\u{feff}# Bo has 2\n") == read_book("Ann has 1")
 }
 
+// What the planner can see of the result, when `hidden` isn't shown.
+fn as_seen(file: Str, hidden: Char) -> Text {
+  book = read_book(file) catch mistake {
+    return "line {mistake.line}: {mistake.problem.message()}".replace("{hidden}", "")
+  }
+
+  parties = book.parties.map(party => (party.name.replace("{hidden}", ""), party.cash))
+  "{parties} {book.debts}"
+}
+
+const sample = "# Cy has 9\n\nAnn  Lee has 1,000.5\nBo has 0 # Cy has 9\nann lee owes Bo 2\n"
+
+fn expect_no_difference(file: Str, at: Int, hidden: Char) {
+  expect as_seen("{file[..at]}{hidden}{file[at..]}", hidden) == as_seen(file, hidden)
+}
+
+test "a file is read as it looks, wherever an invisible character is" {
+  file = sample + each("", "BO has 1", "Bo owes bo 1", "Bo owes Cy 1", " has 1", "Bo owes  1")
+  hidden = each('\u{ad}', '\u{200b}', '\u{200d}', '\u{2060}', '\u{fe0f}', '\u{feff}')
+  for at in 0..=file.size { expect_no_difference(file, at, hidden) }
+}
+
+test "any invisible character is ignored, unless it could change the text's direction" {
+  ranges = unicode.property_ranges("Default_Ignorable_Code_Point") else panic("it's a property")
+  for range in ranges.chunks(2) {
+    for code in range[0]..=range[1] {
+      hidden = Char.of(u32(code)) else panic("it's a character")
+      if code is 0x61c | 0x200e | 0x200f | 0x202a..=0x202e | 0x2066..=0x2069 {
+        expect problem_in("Ann {hidden} owes Bo 1") == :control_character
+      } else {
+        expect_no_difference(sample, sample.size - "e owes Bo 2\n".size, hidden)
+      }
+    }
+  }
+}
+
 test "every line counts, in any order" (sketch: Sketch, seed: u64) {
   written = sketch.book()
   var lines = written.parties.map(party => "{party.name} has {money.show(party.cash)}")
