@@ -17,7 +17,8 @@
 9. Every short party has the round in which it fell short, and nobody else has one.
 
 ## Other rules
-- Names that differ only in case or spacing are the same party, which is shown as its `has` line spells it. A name can't include the lower-case words `has` or `owes`, and a line can't have control characters outside its comment.
+- Names that differ only in case, or in how much space is between their words, are the same party, which is shown as its `has` line spells it. A name can't include the lower-case words `has` or `owes`.
+- Invisible characters, such as a zero-width space, a soft hyphen or a byte-order mark, don't change how a line is read or which party it names. But outside its comment, a line can't have control characters or marks that change the direction of text.
 - A line ends at LF, CR LF or CR. Any other line break (U+000B, U+000C, U+0085, U+2028 or U+2029) is a mistake, even in a comment, since editors disagree on whether it begins a new line.
 - Several lines with the same debtor and creditor add up to one debt. A debt of 0 is allowed, and a debt to oneself isn't.
 - Commas in an amount must separate thousands, so `12,50` and `1.200` are refused.

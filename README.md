@@ -97,7 +97,7 @@ The exact settlement and the cents are checked against their rules once more bef
 ### Only tested
 
 - That a correct file is accepted as a whole and read without a crash, that a mistake is given the right line and message, and that the order of the lines changes nothing.
-- Where a line ends, which characters are spaces or unusual line breaks, and which names are the same party. The proofs use the same definitions as the code.
+- Where a line ends, which characters are spaces, invisible or unusual line breaks, and which names are the same party. The proofs use the same definitions as the code.
 - That the rounding finishes without a crash. It starts from a library's minimum-cost flow, which isn't proved not to panic, and its search for less error isn't proved to end. Nor are its sums all proved not to overflow.
 - The titles and headings, lining the cells up and putting the tables together, the fractions of `--exact`, the command line, and getting the file's bytes.
 

@@ -1,7 +1,7 @@
 // Reads the planner's file, in which each line is `NAME has AMOUNT` or `NAME owes NAME AMOUNT`.
-import unicode
 import ./book { Book, Cents, Debt, Party }
 import ./problem { Problem }
+import ./spelling { key_of }
 import ./statement { Statement, is_blank, read_statement }
 
 pub data Mistake { line: Int, problem: Problem }
@@ -63,9 +63,7 @@ spec fn has_the_cash(parties: [Party], statements: [Statement]) -> Bool {
       .filter(each => each.creditor is none)
       .map(each => Party { name: each.party, cash: each.amount }))
     and every b in 0..parties.size {
-      every a in 0..b {
-        unicode.name_key(parties[a].name) < unicode.name_key(parties[b].name)
-      }
+      every a in 0..b { key_of(parties[a].name) < key_of(parties[b].name) }
     }
 }
 
@@ -77,22 +75,20 @@ fn gather_parties(statements: [Statement]) -> List<Party> {
     invariant parties == statements[..at]
       .filter(each => each.creditor is none)
       .map(each => Party { name: each.party, cash: each.amount })
-    invariant every party in parties { seen.has(unicode.name_key(party.name)) }
+    invariant every party in parties { seen.has(key_of(party.name)) }
     invariant every b in 0..parties.size {
-      every a in 0..b {
-        unicode.name_key(parties[a].name) != unicode.name_key(parties[b].name)
-      }
+      every a in 0..b { key_of(parties[a].name) != key_of(parties[b].name) }
     }
 
     if statement.creditor is not none { continue }
-    if not seen.add(unicode.name_key(statement.party)) {
+    if not seen.add(key_of(statement.party)) {
       fail Mistake { line: statement.line, problem: :second_cash_line(statement.party) }
     }
 
     parties.push(Party { name: statement.party, cash: statement.amount })
   }
 
-  parties.sorted_by(party => unicode.name_key(party.name))
+  parties.sorted_by(party => key_of(party.name))
 }
 
 // The line says that this debtor owes this creditor.
@@ -100,8 +96,8 @@ spec fn is_between(statement: Statement, parties: [Party], debtor: Int, creditor
   0 <= debtor < parties.size
     and 0 <= creditor < parties.size
     and statement.creditor is some(name)
-    and unicode.name_key(statement.party) == unicode.name_key(parties[debtor].name)
-    and unicode.name_key(name) == unicode.name_key(parties[creditor].name)
+    and key_of(statement.party) == key_of(parties[debtor].name)
+    and key_of(name) == key_of(parties[creditor].name)
 }
 
 spec fn total_between(
@@ -136,11 +132,9 @@ fn gather_debts(statements: [Statement], parties: [Party]) -> List<Debt> {
 
   var numbers = Map<Text, Size>()
   for number, party in parties {
-    invariant every key, found in numbers {
-      found < number and unicode.name_key(parties[found].name) == key
-    }
+    invariant every key, found in numbers { found < number and key_of(parties[found].name) == key }
 
-    numbers[unicode.name_key(party.name)] = number
+    numbers[key_of(party.name)] = number
   }
 
   var amounts = Map<(Size, Size), Cents>()
@@ -170,5 +164,5 @@ fn gather_debts(statements: [Statement], parties: [Party]) -> List<Debt> {
 }
 
 fn look_up(numbers: Map<Text, Size>, name: Str, line: Int) -> Size {
-  numbers.get(unicode.name_key(name)) else fail Mistake { line, problem: :unknown_party(name) }
+  numbers.get(key_of(name)) else fail Mistake { line, problem: :unknown_party(name) }
 }

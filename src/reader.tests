@@ -1,4 +1,5 @@
 import random
+import unicode
 import ./money
 import ./samples { Sketch, book_of, party_count }
 
@@ -64,6 +65,11 @@ test "an invisible character doesn't make a second party" {
 
 test "a comment stays a comment when files with byte-order marks are joined" {
   expect read_book("\u{feff}Ann has 1\n\u{feff}# Bo has 2\n") == read_book("Ann has 1")
+}
+
+test "a name keeps the invisible characters that shape it" {
+  name = each("گل\u{200c}فروشی", "Cakes \u{2764}\u{fe0f}")
+  expect read_book("{name} has 1").parties == [Party { name, cash: 100 }]
 }
 
 // What the planner can see of the result, when `hidden` isn't shown.

@@ -3,6 +3,7 @@ import unicode
 import ./book { Cents }
 import ./money
 import ./problem { Problem }
+import ./spelling { visible }
 
 // A line with no creditor gives a party's cash.
 pub data Statement { line: Int, party: Text, creditor: Text?, amount: Cents }
@@ -20,13 +21,14 @@ pub spec fn Statement.is_written_in(self, bytes: [u8]) -> Bool {
 spec fn Statement.is_spelled_by(self, words: [Str]) -> Bool {
   last = words.size - 1
   last >= 2
-    and money.is_amount(words[last])
-    and @amount == money.cents_in(words[last])
+    and money.is_amount(visible(words[last]))
+    and @amount == money.cents_in(visible(words[last]))
     and any verb in 1..last {
       @party == words[..verb].join(" ") and match @creditor {
-        none => words[verb] == "has" and verb == last - 1
-        some(creditor) =>
-          words[verb] == "owes" and verb < last - 1 and creditor == words[verb + 1..last].join(" ")
+        none => visible(words[verb]) == "has" and verb == last - 1
+        some(creditor) => visible(words[verb]) == "owes"
+          and verb < last - 1
+          and creditor == words[verb + 1..last].join(" ")
       }
     }
 }
@@ -35,8 +37,10 @@ spec fn Statement.is_spelled_by(self, words: [Str]) -> Bool {
 spec fn has_plain_names(bytes: [u8]) -> Bool {
   bytes.utf8() is some(text) and every at, word in words_of(text) {
     not word.chars.any(c => c.is_unsafe_to_print())
-      and if word == "has" or word == "owes" {
-        every earlier in words_of(text)[..at] { earlier != "has" and earlier != "owes" }
+      and if visible(word) == "has" or visible(word) == "owes" {
+        every earlier in words_of(text)[..at] {
+          visible(earlier) != "has" and visible(earlier) != "owes"
+        }
       }
   }
 }
@@ -67,12 +71,12 @@ pub fn read_statement(line: Int, bytes: [u8]) -> Statement? {
   verb = words.find_where(is_verb) else fail Problem.not_a_statement
   subject = words[..verb]
   object = words[verb + 1..]
-  is_debt = words[verb] == "owes"
+  is_debt = visible(words[verb]) == "owes"
   if subject.is_empty() or object.any(is_verb) or is_debt == object.is_empty() {
     fail Problem.not_a_statement
   }
 
-  amount = money.parse(last) catch e {
+  amount = money.parse(visible(last)) catch e {
     match e {
       :malformed => fail Problem.bad_amount(last)
       :too_large => fail Problem.too_much_money
@@ -90,14 +94,15 @@ fn is_one_line(text: Str) -> Bool {
 }
 
 // The words before any comment. A # has to stand alone to begin one, or the debts of "#1 Catering"
-// would be skipped.
+// would be skipped. A word keeps its invisible characters, since some shape the letters of a name.
 fn words_of(text: Str) -> List<Str> {
-  claim result.is_prefix_of(unicode.words(text)) and not result.has("#")
-  claim result.size == unicode.words(text).size or unicode.words(text)[result.size] == "#"
+  spec all_words = unicode.words(text).filter(word => visible(word) != "")
+  claim result.is_prefix_of(all_words) and every word in result { visible(word) != "#" }
+  claim result.size == all_words.size or visible(all_words[result.size]) == "#"
 
-  var words = unicode.words(text)
-  if words.find("#") is some(at) { words.truncate(at) }
+  var words = unicode.words(text).filter(word => visible(word) != "")
+  if words.find_where(word => visible(word) == "#") is some(at) { words.truncate(at) }
   words
 }
 
-fn is_verb(word: Str) -> Bool { word == "has" or word == "owes" }
+fn is_verb(word: Str) -> Bool { visible(word) == "has" or visible(word) == "owes" }

@@ -1,0 +1,13 @@
+// Text as the planner sees it. What's pasted from a page or a message may have invisible characters
+// in it, such as a zero-width space, and they mustn't change what it means.
+import unicode
+
+pub fn visible(text: Str) -> Text { unicode.split_where(text, is_invisible).join("") }
+
+// Marks that change the direction of text are left in, so that their line is refused.
+fn is_invisible(c: Char) -> Bool {
+  unicode.is_default_ignorable(c) and not c.is_unsafe_to_print()
+}
+
+// Two names are the same party if they have the same key.
+pub fn key_of(name: Str) -> Text { unicode.name_key(visible(name)) }
