@@ -46,9 +46,7 @@ fn main() -> u8 {
   if book.parties.is_empty() { return stop(mistake_in_file, "the file names no parties") }
 
   text = report.render(plan.propose(settlement.settle(book)), options.exact)
-  io.with_stdout(add => add(text)) catch e {
-    return stop(lost_output, "the output is incomplete: {e}")
-  }
+  io.write_stdout(text) catch e { return stop(lost_output, "the output is incomplete: {e}") }
 
   0
 }
