@@ -73,7 +73,7 @@ A hundred parties who all owe each other take under a second, and two hundred ab
 
 The proofs take Stet's libraries at their word, and suppose that there's enough memory and stack.
 
-**Reading** (src/statement.stet, src/money.stet, src/reader.stet). If a file is accepted, each of its lines is either blank but for a comment, or is counted once, with the names and the amount that it spells. The book has exactly the cash of the `has` lines. Each debt is the total of the `owes` lines for its debtor and creditor, and no such line is left out. An amount is refused only if it's malformed or too large.
+**Reading** (src/statement.stet, src/money.stet, src/reader.stet). If a file is accepted, each of its lines is either blank but for a comment, or is counted once, with the names and the amount that it spells, and no name has `has` or `owes` in it. The book has exactly the cash of the `has` lines. Each debt is the total of the `owes` lines for its debtor and creditor, no such line is left out, and there's no debt without one. An amount is refused only if it's malformed or too large.
 
 **The exact settlement** (src/settlement.stet, src/clearing.stet). The solver finishes without a crash on every book, and in its answer:
 
@@ -88,7 +88,7 @@ The proofs take Stet's libraries at their word, and suppose that there's enough 
 - Still nobody pays more than they owe or more than they have and receive, anyone who can pay in full does so, a short party keeps nothing, and no money is made or lost.
 - Settling through one pot works. Nobody pays in more than their cash, and the pot ends empty.
 
-**The report** (src/report.stet, src/main.stet). The summary line and every cell of the four main tables have the right text, under the right column. Each debt and each party has one row, and each short party has one in the table for its class. A run that settles a file and exits with 0 has printed just the report, made from the book that it read. After a mistake in a line, nothing is printed on standard output.
+**The report** (src/report.stet, src/main.stet). The summary line and every cell of the four main tables have the right text, under the right column. Each debt and each party has one row, and each short party has one in the table for its class. A run that settles a file and exits with 0 has printed just the report, made from the book that it read. Once a file with parties has been read, a run that doesn't crash exits with 0 or 3. After a mistake in a line, nothing is printed on standard output.
 
 ### Checked on every run
 

@@ -34,6 +34,16 @@ fn main() -> u8 {
     or cli.read<Options> failed _
     or (last report.render returned text and io.printed() == text.bytes)
 
+  // A book with parties in it is never refused.
+  claim if last reader.read_book returned book and not book.parties.is_empty() {
+    result == 0 or result == lost_output
+  }
+
+  // The report is asked for the exact shares just when the command line has --exact.
+  claim before report.render(_, with_exact_shares) {
+    last cli.read<Options> returned asked and with_exact_shares == asked.exact
+  }
+
   // After a mistake in the file, no settlement is printed.
   claim not reader.read_book failed _ or (result == mistake_in_file and io.printed() == "".bytes)
 

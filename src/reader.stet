@@ -109,7 +109,7 @@ spec fn total_between(
   statements.sum(each => if is_between(each, parties, debtor, creditor) { each.amount } else { 0 })
 }
 
-// Every `owes` line is in a debt, each debt is the total of its lines, and none is there twice.
+// Every `owes` line is in a debt, each debt has lines and is their total, and none is there twice.
 spec fn has_the_debts(debts: [Debt], parties: [Party], statements: [Statement]) -> Bool {
   every statement in statements {
     statement.creditor is none
@@ -117,6 +117,9 @@ spec fn has_the_debts(debts: [Debt], parties: [Party], statements: [Statement]) 
   }
     and every debt in debts {
       debt.amount == total_between(statements, parties, debt.debtor, debt.creditor)
+        and any statement in statements {
+          is_between(statement, parties, debt.debtor, debt.creditor)
+        }
     }
     and every b in 0..debts.size {
       every a in 0..b {
@@ -146,6 +149,10 @@ fn gather_debts(statements: [Statement], parties: [Party]) -> List<Debt> {
     invariant every earlier in statements[..at] {
       earlier.creditor is none
         or any pair, _ in amounts { is_between(earlier, parties, pair.0, pair.1) }
+    }
+
+    invariant every pair, _ in amounts {
+      any earlier in statements[..at] { is_between(earlier, parties, pair.0, pair.1) }
     }
 
     creditor_name = statement.creditor else continue

@@ -54,6 +54,9 @@ pub fn read_statement(line: Int, bytes: [u8]) -> Statement? {
     }
   }
 
+  // Otherwise a line could be read in two ways, or have a debt hidden in a name.
+  claim if succeeds { has_plain_names(bytes) }
+
   claim if is_blank(bytes) { succeeds }
   claim every written: Statement {
     if written.is_written_in(bytes) and has_plain_names(bytes) { succeeds }
