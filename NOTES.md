@@ -2,8 +2,13 @@
 
 ## Open questions
 - **A circle with no cash in it can be settled in more than one way.** If Ann and Bo owe each other 100 and have nothing, both can pay all of it, or half, or none. "Anyone who can pay in full does so" is read as asking for the settlement that pays the most, so both pay 100.
-- **Exact payments are seldom whole cents,** and the spec doesn't say how to round them. Rounding each to the nearest cent could ask someone for money that they don't have, so they're rounded together, under rule 6. Equal claims can then be paid amounts that are a cent apart.
+- **Exact payments are seldom whole cents,** and the spec doesn't say how to round them. Rounding each to the nearest cent could ask someone for money that they don't have, so they're rounded together, under rule 6. Equal claims can then be paid amounts that are a cent apart, and a debtor can pay a larger claim a cent less than a smaller one. The alternative is to round each debtor's payments alone, which keeps its claims in order, but can leave a creditor a cent short of its own debts.
 - **Debts in both directions aren't set off against each other first.** Each is a claim of its own, because setting them off would put that creditor ahead of the others.
+- **How many parties does it have to handle?** The spec gives no size, so it's built for one event's vendors, and has no limit. With several hundred short parties it can take minutes, and prints nothing meanwhile (README.md has times). The alternatives are to refuse such a file, or to write and prove another solver.
+- **Should a line that may be a slip be refused?** Each of these is read as it's written. Refusing them would catch the slip, but also refuse some correct files.
+  - If `Studio` and `Studio 54` are both parties, `Ann owes Studio 54` is a debt of 54.00 to Studio, though its amount may have been forgotten.
+  - `#Ann has 5` gives cash to a party called `#Ann`, though it may be meant as a comment. And `# 1 Catering has 5` is a comment.
+  - `Bo's` and `Bo’s` are two parties if each has a `has` line, as are names with look-alike letters from different alphabets.
 
 ## What must always hold
 1. Nobody pays more than they owe.

@@ -63,9 +63,9 @@ Every party needs one `has` line, even for 0, so that a misspelled name is caugh
 - **Own gap** is what a party would still lack if everyone paid it in full.
 - **Round** is when a party fell short. Round 1 has those who are short on their own, round 2 those whom they drag down, and so on.
 
-It exits with 0 if it printed a settlement, 1 for a mistake in the file, 2 for a wrong command line or a file that can't be read, and 3 if the output couldn't be written.
+It exits with 0 if it printed a settlement, 1 for a mistake in the file, 2 for a wrong command line or a file that can't be read, and 3 if the report couldn't be written, as on a full disk or a closed pipe.
 
-A hundred parties who all owe each other take under a second, and two hundred about 8 seconds. A thousand parties with three random debts each hadn't finished after 100 seconds.
+A hundred parties who all owe each other take under a second, and two hundred about 8 seconds. The time grows steeply with the number of short parties, even if there are few debts. With three random debts each, two hundred parties take a second, four hundred about 20 seconds, and a thousand hadn't finished after 100. A thousand short parties who each owe only the same creditor take about 13 seconds.
 
 ## What's proved, checked and tested
 
@@ -92,7 +92,7 @@ The proofs take Stet's libraries at their word, and suppose that there's enough 
 
 ### Checked on every run
 
-The exact settlement and the cents are checked against their rules once more before they're printed. It's proved that the answers keep those rules, so the checks only guard against a fault in the compiler or a library.
+Before anything is printed, it's checked once more that each party pays in full or pays all that it can, and that rounding has moved nothing by a whole cent. Both are proved, so the checks only guard against a fault in the compiler or a library. They don't cover the rounds, that the settlement pays the most, or that the rounding has the least error.
 
 ### Only tested
 
