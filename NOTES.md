@@ -1,10 +1,6 @@
 # Notes
 
 ## Open questions
-- **A circle with no cash in it can be settled in more than one way.** If Ann and Bo owe each other 100 and have nothing, both can pay all of it, or half, or none. "Anyone who can pay in full does so" is read as asking for the settlement that pays the most, so both pay 100.
-- **Exact payments are seldom whole cents,** and the spec doesn't say how to round them. Rounding each to the nearest cent could ask someone for money that they don't have, so they're rounded together, under rule 6. Equal claims can then be paid amounts that are a cent apart, and a debtor can pay a larger claim a cent less than a smaller one. The alternative is to round each debtor's payments alone, which keeps its claims in order, but can leave a creditor a cent short of its own debts.
-- **Debts in both directions aren't set off against each other first.** Each is a claim of its own, because setting them off would put that creditor ahead of the others.
-- **How many parties does it have to handle?** The spec gives no size, so it's built for one event's vendors, and has no limit. With several hundred short parties it can take minutes, and prints nothing meanwhile (README.md has times). The alternatives are to refuse such a file, or to write and prove another solver.
 - **Should a line that may be a slip be refused?** Each of these is read as it's written. Refusing them would catch the slip, but also refuse some correct files.
   - If `Studio` and `Studio 54` are both parties, `Ann owes Studio 54` is a debt of 54.00 to Studio, though its amount may have been forgotten.
   - `#Ann has 5` gives cash to a party called `#Ann`, though it may be meant as a comment. And `# 1 Catering has 5` is a comment.
@@ -26,9 +22,11 @@
 - Invisible characters, such as a zero-width space, a soft hyphen or a byte-order mark, don't change how a line is read or which party it names. But outside its comment, a line can't have control characters or marks that change the direction of text.
 - A line ends at LF, CR LF or CR. Any other line break (U+000B, U+000C, U+0085, U+2028 or U+2029) is a mistake, even in a comment, since editors disagree on whether it begins a new line.
 - Several lines with the same debtor and creditor add up to one debt. A debt of 0 is allowed, and a debt to oneself isn't.
+- Debts in both directions aren't set off. Each is a claim of its own.
+- A circle with no cash in it takes the settlement that pays the most. If Ann and Bo owe each other 100 and have nothing, both pay 100.
 - Commas in an amount must separate thousands, so `12,50` and `1.200` are refused.
 - All the cash and debts in a file may add up to at most 92,233,720,368,547,758.07.
 - A file that names no parties is a mistake. Only one mistake is reported in a run.
 - Tables are sorted by name, and those dragged down by round first. The order of the file's lines changes nothing.
-- Each payment goes to the nearest cent, unless that would move a party's total by a whole cent. Then the payments that add the least error go the other way.
+- Cents are rounded together. Each payment goes to the nearest cent, unless that would move a party's total by a whole cent. Then the payments that add the least error go the other way. So equal claims may be paid a cent apart, and a larger claim may get a cent less than a smaller one.
 - Who is short is decided by the exact settlement, so a party that's short by less than a cent is listed even if its payments round up to all that it owes. The share paid is rounded down, and so never shows as 100.00%.

@@ -65,7 +65,7 @@ Every party needs one `has` line, even for 0, so that a misspelled name is caugh
 
 It exits with 0 if it printed a settlement, 1 for a mistake in the file, 2 for a wrong command line or a file that can't be read, and 3 if the report couldn't be written, as on a full disk or a closed pipe.
 
-A hundred parties who all owe each other take under a second, and two hundred about 8 seconds. The time grows steeply with the number of short parties, even if there are few debts. With three random debts each, two hundred parties take a second, four hundred about 20 seconds, and a thousand hadn't finished after 100. A thousand short parties who each owe only the same creditor take about 13 seconds.
+It's for one event, with up to about 200 parties. Larger files may be slow, and aren't refused. A hundred parties who all owe each other take under a second, and two hundred about 8 seconds. The time grows steeply with the number of short parties, even if there are few debts. With three random debts each, two hundred parties take a second, four hundred about 20 seconds, and a thousand hadn't finished after 100. A thousand short parties who each owe only the same creditor take about 13 seconds.
 
 ## What's proved, checked and tested
 
