@@ -91,3 +91,85 @@ test "a mistake is reported, and no settlement is printed" with scenarios {
     expect run_command("").exit_code == 2
   })
 }
+
+test "a curly apostrophe doesn't split a vendor in two" with scenarios {
+  input = """
+    Planner has 3,000
+    Maria's Flowers has 0
+    Grower has 0
+    Planner owes Maria’s Flowers 3,000
+    Maria's Flowers owes Grower 2,000
+    """
+  expected = """
+    Proposed settlement
+    Of 5,000.00 owed, 5,000.00 is paid and 0.00 is not.
+
+    Payments
+      From             To                   Owed      Paid  Unpaid
+      Maria's Flowers  Grower           2,000.00  2,000.00    0.00
+      Planner          Maria's Flowers  3,000.00  3,000.00    0.00
+
+    Parties
+      Party                Cash  Receives      Pays        Net     Keeps
+      Grower               0.00  2,000.00      0.00   2,000.00  2,000.00
+      Maria's Flowers      0.00  3,000.00  2,000.00   1,000.00  1,000.00
+      Planner          3,000.00      0.00  3,000.00  -3,000.00      0.00
+
+    Short on their own (even if everyone paid them in full)
+      None.
+
+    Dragged down by others (short only because they aren't paid in full)
+      None.
+
+    """
+  with_tool(() => {
+    expect run_command("-", input: input) == CommandResult { stdout: expected }
+    expect run_command("-", input: "{input}\nMaria’s Flowers has 0\n") == CommandResult {
+      exit_code: 1,
+      stderr: "settle: line 6: an earlier line already says what Maria’s Flowers has\n",
+    }
+  })
+}
+
+test "names are matched and sorted by plain marks, and shown as they're spelled" with scenarios {
+  input = """
+    O’Hara has 100
+    Oak has 0
+    DJ “Mo” has 0
+    Rent–All has 0
+    O'Hara owes Oak 150
+    OʼHara owes dj "mo" 30
+    O‘Hara owes Rent-All 20
+    Rent‑All owes Oak 15
+    """
+  expected = """
+    Proposed settlement
+    Of 215.00 owed, 110.00 is paid and 105.00 is not.
+
+    Payments
+      From      To          Owed   Paid  Unpaid
+      O’Hara    DJ “Mo”    30.00  15.00   15.00
+      O’Hara    Oak       150.00  75.00   75.00
+      O’Hara    Rent–All   20.00  10.00   10.00
+      Rent–All  Oak        15.00  10.00    5.00
+
+    Parties
+      Party       Cash  Receives    Pays      Net  Keeps
+      DJ “Mo”     0.00     15.00    0.00    15.00  15.00
+      O’Hara    100.00      0.00  100.00  -100.00   0.00
+      Oak         0.00     85.00    0.00    85.00  85.00
+      Rent–All    0.00     10.00   10.00     0.00   0.00
+
+    Short on their own (even if everyone paid them in full)
+      Party     Owes  Share paid  Unpaid  Own gap
+      O’Hara  200.00      50.00%  100.00   100.00
+
+    Dragged down by others (short only because they aren't paid in full)
+      Party      Owes  Share paid  Unpaid  Round  Underpaid by
+      Rent–All  15.00      66.66%    5.00      2  O’Hara
+
+    """
+  with_tool(() => {
+    expect run_command("-", input: input) == CommandResult { stdout: expected }
+  })
+}
