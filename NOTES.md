@@ -4,7 +4,6 @@
 - **Should a line that may be a slip be refused?** Each of these is read as it's written. Refusing them would catch the slip, but also refuse some correct files.
   - If `Studio` and `Studio 54` are both parties, `Ann owes Studio 54` is a debt of 54.00 to Studio, though its amount may have been forgotten.
   - `#Ann has 5` gives cash to a party called `#Ann`, though it may be meant as a comment. And `# 1 Catering has 5` is a comment.
-  - `Bo's` and `Bo’s` are two parties if each has a `has` line, as are names with look-alike letters from different alphabets.
 
 ## What must always hold
 1. Nobody pays more than they owe.
@@ -16,6 +15,7 @@
 7. No line of the planner's file is skipped or guessed at. A mistake is reported with its line, and no settlement is printed.
 8. The report shows the plan's own figures. The nets add up to 0, and nobody's net is more than their cash can pay.
 9. Every short party has the round in which it fell short, and nobody else has one.
+10. Changing which of README.md's apostrophes, quotes or dashes a name is typed with never changes any figure or the order of any table.
 
 ## Other rules
 - Names that differ only in case, or in how much space is between their words, are the same party, which is shown as its `has` line spells it. A name can't include the lower-case words `has` or `owes`.

@@ -26,7 +26,11 @@ Give it `-` in place of the file to read standard input. With `--exact`, it also
     Bakery owes Planner 600   # a referral fee
     Bakery owes Florist 2,900
 
-Every party needs one `has` line, even for 0, so that a misspelled name is caught. Amounts are in one currency, with no symbol and at most two decimals, and are never negative. A `#` that stands alone as a word begins a comment. For that file, it prints:
+Every party needs one `has` line, even for 0, so that a misspelled name is caught. Amounts are in one currency, with no symbol and at most two decimals, and are never negative. A `#` that stands alone as a word begins a comment.
+
+- **Apostrophes, quotes and dashes.** In matching and sorting names, ‘ ’ ʼ (U+2018, U+2019, U+02BC) count as `'`, “ ” (U+201C, U+201D) as `"`, and the dashes from U+2010 to U+2014 as `-`. A party is shown as its `has` line spells it. Other look-alikes, such as letters from different alphabets, stay different, and make two parties if each has a `has` line.
+
+For the file above, it prints:
 
     Proposed settlement
     Of 29,250.50 owed, 19,407.99 is paid and 9,842.51 is not.
@@ -97,7 +101,7 @@ Before anything is printed, it's checked once more that each party pays in full 
 ### Only tested
 
 - That a correct file is accepted as a whole and read without a crash, that a mistake is given the right line and message, and that the order of the lines changes nothing.
-- Where a line ends, which characters are spaces, invisible or unusual line breaks, and which names are the same party. The proofs use the same definitions as the code.
+- Where a line ends, which characters are spaces, invisible or unusual line breaks, and which names are the same party, so also that the kind of apostrophe, quote or dash changes nothing. The proofs use the same definitions as the code.
 - That the rounding finishes without a crash. It starts from a library's minimum-cost flow, which isn't proved not to panic, and its search for less error isn't proved to end. Nor are its sums all proved not to overflow.
 - The titles and headings, lining the cells up and putting the tables together, the fractions of `--exact`, the command line, and getting the file's bytes.
 

@@ -10,4 +10,18 @@ fn is_invisible(c: Char) -> Bool {
 }
 
 // Two names are the same party if they have the same key.
-pub fn key_of(name: Str) -> Text { unicode.name_key(visible(name)) }
+pub fn key_of(name: Str) -> Text {
+  var plain = ""
+  for c in visible(name).chars { plain.push_char(plain_form(c)) }
+  unicode.name_key(plain)
+}
+
+// Phones and word processors put in curly marks and other dashes as one types.
+fn plain_form(c: Char) -> Char {
+  match c {
+    '\u{2018}' | '\u{2019}' | '\u{2bc}' => '\''
+    '\u{201c}' | '\u{201d}' => '"'
+    '\u{2010}'..='\u{2014}' => '-'
+    else => c
+  }
+}
