@@ -173,3 +173,58 @@ test "names are matched and sorted by plain marks, and shown as they're spelled"
     expect run_command("-", input: input) == CommandResult { stdout: expected }
   })
 }
+
+test "a line that's commented out without a space is refused" with scenarios {
+  input = """
+    Planner has 0
+    Band has 0
+    #Sponsor has 5,000
+    #Sponsor owes Planner 5,000
+    Planner owes Band 4,000
+    """
+  with_tool(() => {
+    expect run_command("-", input: input) == CommandResult {
+      exit_code: 1,
+      stderr: "settle: line 3: a comment needs a space after the #, "
+        + "and a name can only begin with # if a digit comes next\n",
+    }
+  })
+}
+
+test "a # can still begin a comment, or be part of a name" with scenarios {
+  input = """
+    Ann has 500
+    #1 Catering has 0
+    Suite #B has 0
+    # 1 Catering has 5
+    # Sponsor has 5,000
+    Ann owes #1 Catering 400
+    Ann owes Suite #B 600
+    """
+  expected = """
+    Proposed settlement
+    Of 1,000.00 owed, 500.00 is paid and 500.00 is not.
+
+    Payments
+      From  To             Owed    Paid  Unpaid
+      Ann   #1 Catering  400.00  200.00  200.00
+      Ann   Suite #B     600.00  300.00  300.00
+
+    Parties
+      Party          Cash  Receives    Pays      Net   Keeps
+      #1 Catering    0.00    200.00    0.00   200.00  200.00
+      Ann          500.00      0.00  500.00  -500.00    0.00
+      Suite #B       0.00    300.00    0.00   300.00  300.00
+
+    Short on their own (even if everyone paid them in full)
+      Party      Owes  Share paid  Unpaid  Own gap
+      Ann    1,000.00      50.00%  500.00   500.00
+
+    Dragged down by others (short only because they aren't paid in full)
+      None.
+
+    """
+  with_tool(() => {
+    expect run_command("-", input: input) == CommandResult { stdout: expected }
+  })
+}
