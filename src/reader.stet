@@ -2,7 +2,7 @@
 import ./book { Book, Cents, Debt, Party }
 import ./problem { Problem }
 import ./spelling { key_of }
-import ./statement { Statement, is_blank, read_statement }
+import ./statement { Statement, is_blank, looks_commented_out, read_statement }
 
 pub data Mistake { line: Int, problem: Problem }
 
@@ -14,6 +14,11 @@ pub fn read_book(file: [u8]) -> Book {
     are_read_from(statements, lines_of(file))
       and has_the_cash(result.parties, statements)
       and has_the_debts(result.debts, result.parties, statements)
+  }
+
+  // No money comes from a line that the planner meant to take out.
+  claim if succeeds {
+    every bytes in lines_of(file) { not looks_commented_out(bytes) }
   }
 
   statements = read_statements(file)
@@ -40,12 +45,16 @@ spec fn lines_of(file: [u8]) -> [[u8]] {
 
 fn read_statements(file: [u8]) -> List<Statement> {
   claim if succeeds { are_read_from(result, lines_of(file)) }
+  claim if succeeds {
+    every bytes in lines_of(file) { not looks_commented_out(bytes) }
+  }
 
   contents = (file.strip_prefix("\u{feff}") else file).replace("\r\n", "\n").replace("\r", "\n")
   lines = contents.split('\n').list()
   var statements = List<Statement>(), total = 0
   for index, bytes in lines {
     invariant are_read_from(statements, lines[..index])
+    invariant every earlier in lines[..index] { not looks_commented_out(earlier) }
 
     line = index + 1
     found = read_statement(line, bytes) catch problem { fail Mistake { line, problem } }

@@ -13,6 +13,14 @@ pub spec fn is_blank(bytes: [u8]) -> Bool {
   bytes.utf8() is some(text) and is_one_line(text) and words_of(text).is_empty()
 }
 
+// The first word is a # and more, which looks like a comment unless it's a number, such as #1.
+pub spec fn looks_commented_out(bytes: [u8]) -> Bool {
+  bytes.utf8() is some(text)
+    and words_of(text).first() is some(word)
+    and visible(word).bytes is ['#', next, ..]
+    and next is not '0'..='9'
+}
+
 pub spec fn Statement.is_written_in(self, bytes: [u8]) -> Bool {
   bytes.utf8() is some(text) and is_one_line(text) and @is_spelled_by(words_of(text))
 }
@@ -56,10 +64,13 @@ pub fn read_statement(line: Int, bytes: [u8]) -> Statement? {
 
   // Otherwise a line could be read in two ways, or have a debt hidden in a name.
   claim if succeeds { has_plain_names(bytes) }
+  claim if looks_commented_out(bytes) { fails }
 
   claim if is_blank(bytes) { succeeds }
   claim every written: Statement {
-    if written.is_written_in(bytes) and has_plain_names(bytes) { succeeds }
+    if written.is_written_in(bytes) and has_plain_names(bytes) and not looks_commented_out(bytes) {
+      succeeds
+    }
   }
 
   text = bytes.utf8() else fail Problem.not_utf8
