@@ -3,7 +3,6 @@
 ## Open questions
 - **Should a line that may be a slip be refused?** Each of these is read as it's written. Refusing them would catch the slip, but also refuse some correct files.
   - If `Studio` and `Studio 54` are both parties, `Ann owes Studio 54` is a debt of 54.00 to Studio, though its amount may have been forgotten.
-  - `#Ann has 5` gives cash to a party called `#Ann`, though it may be meant as a comment. And `# 1 Catering has 5` is a comment.
 
 ## What must always hold
 1. Nobody pays more than they owe.
@@ -16,6 +15,7 @@
 8. The report shows the plan's own figures. The nets add up to 0, and nobody's net is more than their cash can pay.
 9. Every short party has the round in which it fell short, and nobody else has one.
 10. Changing which of README.md's apostrophes, quotes or dashes a name is typed with never changes any figure or the order of any table.
+11. No settlement is printed for a file in which a line's first word is a `#` and then anything but a digit from 0 to 9.
 
 ## Other rules
 - Names that differ only in case, or in how much space is between their words, are the same party, which is shown as its `has` line spells it. A name can't include the lower-case words `has` or `owes`.

@@ -5,6 +5,7 @@ pub type Problem =
   | not_utf8
   | control_character
   | unusual_line_break
+  | unspaced_comment
   | not_a_statement
   | bad_amount(Text)
   | too_much_money
@@ -17,6 +18,8 @@ pub fn Problem.message(self) -> Text {
     :not_utf8 => "this isn't UTF-8 text"
     :control_character => "this has a control character in it"
     :unusual_line_break => "this has an unusual line break in it. Replace it with an ordinary one"
+    :unspaced_comment => "a comment needs a space after the #, "
+      + "and a name can only begin with # if a digit comes next"
     :not_a_statement => "expected \"NAME has AMOUNT\" or \"NAME owes NAME AMOUNT\""
     :bad_amount(word) => "expected an amount such as 1250 or 1,250.50, but found \"{word}\""
     :too_much_money => "the amounts add up to more than {money.show(Int.max_value())}"

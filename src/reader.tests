@@ -31,7 +31,15 @@ fn problem_in(third_line: [u8]) -> Problem? {
 test problem_in {
   "Ann owes Bo 5"                         => none
   "Ann"                                   => :not_a_statement
-  "#note"                                 => :not_a_statement
+  "#note"                                 => :unspaced_comment
+  " \t#Cy has 5"                          => :unspaced_comment
+  "## Cy has 5"                           => :unspaced_comment
+  "#٣ Cy has 5"                           => :unspaced_comment
+  "#Ann owes Bo"                          => :unspaced_comment
+  "#"                                     => none
+  "#0 has 5"                              => none
+  "#9b has 5"                             => none
+  "Ann owes Bo 5 #note"                   => :bad_amount("#note")
   "Ann pays Bo 5"                         => :not_a_statement
   "Ann owes 5"                            => :not_a_statement
   "Ann owes Bo"                           => :not_a_statement
@@ -89,7 +97,16 @@ fn expect_no_difference(file: Str, at: Int, hidden: Char) {
 }
 
 test "a file is read as it looks, wherever an invisible character is" {
-  file = sample + each("", "BO has 1", "Bo owes bo 1", "Bo owes Cy 1", " has 1", "Bo owes  1")
+  file = sample + each(
+    "",
+    "BO has 1",
+    "Bo owes bo 1",
+    "Bo owes Cy 1",
+    " has 1",
+    "Bo owes  1",
+    " #Cy has 9",
+    "#1 has 9",
+  )
   hidden = each('\u{ad}', '\u{200b}', '\u{200d}', '\u{2060}', '\u{fe0f}', '\u{feff}')
   for at in 0..=file.size { expect_no_difference(file, at, hidden) }
 }

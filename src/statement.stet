@@ -77,6 +77,7 @@ pub fn read_statement(line: Int, bytes: [u8]) -> Statement? {
   if not is_one_line(text) { fail Problem.unusual_line_break }
 
   var words = words_of(text)
+  if words.first() is some(first) and is_unspaced_comment(first) { fail Problem.unspaced_comment }
   if words.any(word => word.chars.any(c => c.is_unsafe_to_print())) {
     fail Problem.control_character
   }
@@ -117,6 +118,10 @@ fn words_of(text: Str) -> List<Str> {
   var words = unicode.words(text).filter(word => visible(word) != "")
   if words.find_where(word => visible(word) == "#") is some(at) { words.truncate(at) }
   words
+}
+
+fn is_unspaced_comment(word: Str) -> Bool {
+  visible(word).strip_prefix("#")?.get(0) is some(next) and not next.is_digit()
 }
 
 fn is_verb(word: Str) -> Bool { visible(word) == "has" or visible(word) == "owes" }
