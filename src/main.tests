@@ -228,3 +228,53 @@ test "a # can still begin a comment, or be part of a name" with scenarios {
     expect run_command("-", input: input) == CommandResult { stdout: expected }
   })
 }
+
+test "a forgotten amount is refused, and doesn't become someone else's debt" with scenarios {
+  (input, line) = each(
+    ("Ann has 500\nStudio has 0\nStudio 54 has 0\nAnn owes Studio 54\n", 4),
+    ("Ann has 500\nStudio has 0\nAnn owes studio  54  # the photos\nStudio 54 has 0\n", 3),
+    ("Ann has 500\nStudio 54 has 0\nAnn owes Studio 54\n", 3),
+  )
+  with_tool(() => {
+    expect run_command("-", input: input) == CommandResult {
+      exit_code: 1,
+      stderr: "settle: line {line}: Studio 54 is a party's name, so the amount may be missing\n",
+    }
+  })
+}
+
+test "a debt of 54 to Studio can be written 54.00" with scenarios {
+  input = """
+    Ann has 500
+    Studio has 0
+    Studio 54 has 0
+    Ann owes Studio 54.00
+    Ann owes Studio 54 100
+    Ann owes Studio 6
+    """
+  expected = """
+    Proposed settlement
+    Of 160.00 owed, 160.00 is paid and 0.00 is not.
+
+    Payments
+      From  To           Owed    Paid  Unpaid
+      Ann   Studio      60.00   60.00    0.00
+      Ann   Studio 54  100.00  100.00    0.00
+
+    Parties
+      Party        Cash  Receives    Pays      Net   Keeps
+      Ann        500.00      0.00  160.00  -160.00  340.00
+      Studio       0.00     60.00    0.00    60.00   60.00
+      Studio 54    0.00    100.00    0.00   100.00  100.00
+
+    Short on their own (even if everyone paid them in full)
+      None.
+
+    Dragged down by others (short only because they aren't paid in full)
+      None.
+
+    """
+  with_tool(() => {
+    expect run_command("-", input: input) == CommandResult { stdout: expected }
+  })
+}
