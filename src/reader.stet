@@ -2,7 +2,7 @@
 import ./book { Book, Cents, Debt, Party }
 import ./problem { Problem }
 import ./spelling { key_of }
-import ./statement { Statement, is_blank, looks_commented_out, read_statement }
+import ./statement { Statement, is_blank, lacks_amount, looks_commented_out, read_statement }
 
 pub data Mistake { line: Int, problem: Problem }
 
@@ -19,6 +19,13 @@ pub fn read_book(file: [u8]) -> Book {
   // No money comes from a line that the planner meant to take out.
   claim if succeeds {
     every bytes in lines_of(file) { not looks_commented_out(bytes) }
+  }
+
+  // The end of a party's name is never taken for an amount that's owed to another.
+  claim if succeeds {
+    every bytes in lines_of(file) {
+      every party in result.parties { not lacks_amount(bytes, key_of(party.name)) }
+    }
   }
 
   statements = read_statements(file)

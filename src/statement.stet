@@ -3,7 +3,7 @@ import unicode
 import ./book { Cents }
 import ./money
 import ./problem { Problem }
-import ./spelling { visible }
+import ./spelling { key_of, visible }
 
 // A line with no creditor gives a party's cash.
 pub data Statement { line: Int, party: Text, creditor: Text?, amount: Cents }
@@ -19,6 +19,13 @@ pub spec fn looks_commented_out(bytes: [u8]) -> Bool {
     and words_of(text).first() is some(word)
     and visible(word).bytes is ['#', next, ..]
     and next is not '0'..='9'
+}
+
+// All the words after `owes` make up the name that has this key, which leaves none for an amount.
+pub spec fn lacks_amount(bytes: [u8], key: Str) -> Bool {
+  bytes.utf8() is some(text) and any verb, word in words_of(text) {
+    visible(word) == "owes" and key_of_words(words_of(text)[verb + 1..]) == key
+  }
 }
 
 pub spec fn Statement.is_written_in(self, bytes: [u8]) -> Bool {
@@ -123,5 +130,7 @@ fn words_of(text: Str) -> List<Str> {
 fn is_unspaced_comment(word: Str) -> Bool {
   visible(word).strip_prefix("#")?.get(0) is some(next) and not next.is_digit()
 }
+
+fn key_of_words(words: [Str]) -> Text { key_of(words.join(" ")) }
 
 fn is_verb(word: Str) -> Bool { visible(word) == "has" or visible(word) == "owes" }
