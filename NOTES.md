@@ -1,8 +1,7 @@
 # Notes
 
 ## Open questions
-- **Should a line that may be a slip be refused?** Each of these is read as it's written. Refusing them would catch the slip, but also refuse some correct files.
-  - If `Studio` and `Studio 54` are both parties, `Ann owes Studio 54` is a debt of 54.00 to Studio, though its amount may have been forgotten.
+None.
 
 ## What must always hold
 1. Nobody pays more than they owe.
@@ -16,6 +15,7 @@
 9. Every short party has the round in which it fell short, and nobody else has one.
 10. Changing which of README.md's apostrophes, quotes or dashes a name is typed with never changes any figure or the order of any table.
 11. No settlement is printed for a file in which a line's first word is a `#` and then anything but a digit from 0 to 9.
+12. No settlement is printed for a file in which all of a line's words after `owes`, up to any comment, match a party's name.
 
 ## Other rules
 - Names that differ only in case, or in how much space is between their words, are the same party, which is shown as its `has` line spells it. A name can't include the lower-case words `has` or `owes`.

@@ -29,6 +29,7 @@ Give it `-` in place of the file to read standard input. With `--exact`, it also
 Every party needs one `has` line, even for 0, so that a misspelled name is caught. Amounts are in one currency, with no symbol and at most two decimals, and are never negative.
 
 - **Comments.** A `#` that stands alone as a word begins a comment, even in `# 1 Catering has 5`. A line such as `#Sponsor has 5,000` is refused, because a comment needs a space after the `#`. That's not caught if a digit from 0 to 9 comes next, or after the line's first word, since `#1 Catering` and `Suite #B` are names. So `#1st Choice has 5` still counts.
+- **Forgotten amounts.** A line is refused if all its words after `owes` are a party's name, as `Ann owes Studio 54` is if there's a party called Studio 54. For a real debt of 54 to Studio, write `Ann owes Studio 54.00`.
 - **Apostrophes, quotes and dashes.** In matching and sorting names, ‘ ’ ʼ (U+2018, U+2019, U+02BC) count as `'`, “ ” (U+201C, U+201D) as `"`, and the dashes from U+2010 to U+2014 as `-`. A party is shown as its `has` line spells it. Other look-alikes, such as letters from different alphabets, stay different, and make two parties if each has a `has` line.
 
 For the file above, it prints:
@@ -78,7 +79,7 @@ It's for one event, with up to about 200 parties. Larger files may be slow, and 
 
 The proofs take Stet's libraries at their word, and suppose that there's enough memory and stack.
 
-**Reading** (src/statement.stet, src/money.stet, src/reader.stet). If a file is accepted, each of its lines is either blank but for a comment, or is counted once, with the names and the amount that it spells, and no name has `has` or `owes` in it. The book has exactly the cash of the `has` lines. Each debt is the total of the `owes` lines for its debtor and creditor, no such line is left out, and there's no debt without one. An amount is refused only if it's malformed or too large. A file is never accepted if a line's first word is a `#` and then anything but a digit.
+**Reading** (src/statement.stet, src/money.stet, src/reader.stet). If a file is accepted, each of its lines is either blank but for a comment, or is counted once, with the names and the amount that it spells, and no name has `has` or `owes` in it. The book has exactly the cash of the `has` lines. Each debt is the total of the `owes` lines for its debtor and creditor, no such line is left out, and there's no debt without one. An amount is refused only if it's malformed or too large. A file is never accepted if a line's first word is a `#` and then anything but a digit, or if all of a line's words after `owes` are the name of one of its parties.
 
 **The exact settlement** (src/settlement.stet, src/clearing.stet). The solver finishes without a crash on every book, and in its answer:
 

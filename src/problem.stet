@@ -7,6 +7,7 @@ pub type Problem =
   | unusual_line_break
   | unspaced_comment
   | not_a_statement
+  | missing_amount(Text)
   | bad_amount(Text)
   | too_much_money
   | second_cash_line(Text)
@@ -21,6 +22,7 @@ pub fn Problem.message(self) -> Text {
     :unspaced_comment => "a comment needs a space after the #, "
       + "and a name can only begin with # if a digit comes next"
     :not_a_statement => "expected \"NAME has AMOUNT\" or \"NAME owes NAME AMOUNT\""
+    :missing_amount(name) => "{name} is a party's name, so the amount may be missing"
     :bad_amount(word) => "expected an amount such as 1250 or 1,250.50, but found \"{word}\""
     :too_much_money => "the amounts add up to more than {money.show(Int.max_value())}"
     :second_cash_line(name) => "an earlier line already says what {name} has"

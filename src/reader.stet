@@ -2,7 +2,9 @@
 import ./book { Book, Cents, Debt, Party }
 import ./problem { Problem }
 import ./spelling { key_of }
-import ./statement { Statement, is_blank, lacks_amount, looks_commented_out, read_statement }
+import ./statement {
+  Statement, is_blank, lacks_amount, looks_commented_out, party_given_cash, read_statement,
+}
 
 pub data Mistake { line: Int, problem: Problem }
 
@@ -56,21 +58,61 @@ fn read_statements(file: [u8]) -> List<Statement> {
     every bytes in lines_of(file) { not looks_commented_out(bytes) }
   }
 
+  claim if succeeds {
+    every bytes in lines_of(file) {
+      every statement in result {
+        if statement.creditor is none { not lacks_amount(bytes, key_of(statement.party)) }
+      }
+    }
+  }
+
   contents = (file.strip_prefix("\u{feff}") else file).replace("\r\n", "\n").replace("\r", "\n")
   lines = contents.split('\n').list()
+  names = names_by_key(lines)
   var statements = List<Statement>(), total = 0
   for index, bytes in lines {
     invariant are_read_from(statements, lines[..index])
     invariant every earlier in lines[..index] { not looks_commented_out(earlier) }
+    invariant every earlier in lines[..index] {
+      every key, _ in names { not lacks_amount(earlier, key) }
+    }
+
+    invariant every earlier in statements {
+      if earlier.creditor is none { names.has(key_of(earlier.party)) }
+    }
 
     line = index + 1
-    found = read_statement(line, bytes) catch problem { fail Mistake { line, problem } }
+    found = read_statement(line, bytes, names) catch problem { fail Mistake { line, problem } }
     statement = found else continue
     total = total.checked_add(statement.amount) else fail Mistake { line, problem: :too_much_money }
     statements.push(statement)
   }
 
   statements
+}
+
+spec fn has_the_names(names: Map<Text, Text>, lines: [[u8]]) -> Bool {
+  every bytes in lines {
+    every written: Statement {
+      if written.is_written_in(bytes) and written.creditor is none {
+        names.has(key_of(written.party))
+      }
+    }
+  }
+}
+
+// The names are found first, since a party's `has` line may come after its debts.
+fn names_by_key(lines: [[u8]]) -> Map<Text, Text> {
+  claim has_the_names(result, lines)
+
+  var names = Map<Text, Text>()
+  for at, bytes in lines {
+    invariant has_the_names(names, lines[..at])
+
+    if party_given_cash(bytes) is some(name) { names[key_of(name)] = name }
+  }
+
+  names
 }
 
 // There's one party for each `has` line, with its name and cash, and no two have the same name.

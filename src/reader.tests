@@ -42,7 +42,15 @@ test problem_in {
   "Ann owes Bo 5 #note"                   => :bad_amount("#note")
   "Ann pays Bo 5"                         => :not_a_statement
   "Ann owes 5"                            => :not_a_statement
-  "Ann owes Bo"                           => :not_a_statement
+  "Ann owes Cy"                           => :not_a_statement
+  "Ann owes"                              => :not_a_statement
+  "Ann owes Bo"                           => :missing_amount("Bo")
+  "Ann owes Bo 5\nBo 5 has 0"             => :missing_amount("Bo 5")
+  "Bo owes bo 5\nBo 5 has 0"              => :missing_amount("Bo 5")
+  "Ann owes bo's\nBo’s has 0"             => :missing_amount("Bo’s")
+  "Ann owes Bo 5\nCy\nBo 5 has 0"         => :missing_amount("Bo 5")
+  "Ann owes Bo 5\n# Bo 5 has 0"           => none
+  "Cy has 5\n5 has 0"                     => none
   "owes Bo 5"                             => :not_a_statement
   "Cy has 1 200"                          => :not_a_statement
   "Ann owes Bo owes Ann 5"                => :not_a_statement
@@ -106,6 +114,7 @@ test "a file is read as it looks, wherever an invisible character is" {
     "Bo owes  1",
     " #Cy has 9",
     "#1 has 9",
+    "Bo owes Ann Lee",
   )
   hidden = each('\u{ad}', '\u{200b}', '\u{200d}', '\u{2060}', '\u{fe0f}', '\u{feff}')
   for at in 0..=file.size { expect_no_difference(file, at, hidden) }
@@ -146,6 +155,41 @@ test "every line counts, in any order" (sketch: Sketch, seed: u64) {
   }
 
   expect read_book(lines.join("\n")) == book_of(written.parties.map(party => party.cash), merged)
+}
+
+table Word | text: Str {
+  studio   | "Studio"
+  number   | "54"
+  decimal  | "54.00"
+  huge     | "100000000000000000000"
+}
+
+type Words = List<Word> where 1 <= it.size <= 3
+
+fn spelled(words: [Word]) -> Text { words.map(word => word.text).join(" ") }
+
+test "the amount is said to be missing just when the words after owes are a party's name" (
+  others: List<Words>,
+  owed: Words,
+  seed: u64,
+) {
+  var names = Set.of(others.map(words => spelled(words)))
+  if each(false, true) { names.add(spelled(owed)) }
+
+  var lines = names.map(name => "{name} has 0"), rng = random.new(seed)
+  lines.push("Ann has 1")
+  at = rng.below(lines.size + 1)
+  lines.insert(at, "Ann owes {spelled(owed).lower_ascii()}{each("", " # for 2")}")
+
+  is_party = names.has(spelled(owed))
+  _ = read_book(lines.join("\n")) catch mistake {
+    expect mistake.line == at + 1
+    expect (mistake.problem == :missing_amount(spelled(owed))) == is_party
+    expect is_party or mistake.problem is not :missing_amount(_)
+    return
+  }
+
+  expect not is_party
 }
 
 table Filler | text: Str                                 | cents: Int {

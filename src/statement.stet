@@ -60,8 +60,20 @@ spec fn has_plain_names(bytes: [u8]) -> Bool {
   }
 }
 
-// Returns none for a line that's blank or only a comment.
-pub fn read_statement(line: Int, bytes: [u8]) -> Statement? {
+// The party whose cash a line gives. Whether the line has a mistake is left to `read_statement`.
+pub fn party_given_cash(bytes: [u8]) -> Text? {
+  claim every written: Statement {
+    if written.is_written_in(bytes) and written.creditor is none { result == written.party }
+  }
+
+  words = words_of(try bytes.utf8())
+  verb = words.size - 2
+  if verb < 1 or visible(words[verb]) != "has" { return none }
+  words[..verb].join(" ")
+}
+
+// Returns none for a line that's blank or only a comment. `names` has each party's name by its key.
+pub fn read_statement(line: Int, bytes: [u8], names: Map<Text, Text>) -> Statement? {
   claim if succeeds {
     match result {
       none => is_blank(bytes)
@@ -72,10 +84,16 @@ pub fn read_statement(line: Int, bytes: [u8]) -> Statement? {
   // Otherwise a line could be read in two ways, or have a debt hidden in a name.
   claim if succeeds { has_plain_names(bytes) }
   claim if looks_commented_out(bytes) { fails }
+  claim if succeeds {
+    every key, _ in names { not lacks_amount(bytes, key) }
+  }
 
   claim if is_blank(bytes) { succeeds }
   claim every written: Statement {
-    if written.is_written_in(bytes) and has_plain_names(bytes) and not looks_commented_out(bytes) {
+    if written.is_written_in(bytes)
+        and has_plain_names(bytes)
+        and not looks_commented_out(bytes)
+        and every key, _ in names { not lacks_amount(bytes, key) } {
       succeeds
     }
   }
@@ -87,6 +105,12 @@ pub fn read_statement(line: Int, bytes: [u8]) -> Statement? {
   if words.first() is some(first) and is_unspaced_comment(first) { fail Problem.unspaced_comment }
   if words.any(word => word.chars.any(c => c.is_unsafe_to_print())) {
     fail Problem.control_character
+  }
+
+  if words.find_where(is_verb) is some(at)
+      and visible(words[at]) == "owes"
+      and names.get(key_of_words(words[at + 1..])) is some(name) {
+    fail Problem.missing_amount(name)
   }
 
   last = try words.pop()
