@@ -278,3 +278,17 @@ test "a debt of 54 to Studio can be written 54.00" with scenarios {
     expect run_command("-", input: input) == CommandResult { stdout: expected }
   })
 }
+
+test "the help is printed on standard output" with scenarios {
+  help = """
+    usage: settle [options] FILE
+    Proposes a settlement of debts that not everyone can pay in full. Each line of FILE is either
+    "NAME has AMOUNT" or "NAME owes NAME AMOUNT". Use - for standard input.
+      --exact  also print the exact fraction that each short party pays
+      -h, --help
+
+    """
+  with_tool(() => {
+    expect run_command(each("--help", "-h", "wedding.txt --help")) == CommandResult { stdout: help }
+  })
+}

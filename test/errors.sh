@@ -27,6 +27,14 @@ expect_mistake 'Ann owes Ann 1' "Ann can't owe itself"
 expect_failure 'Ann has 5\n' /dev/full 3 \
   'the output is incomplete: "standard output": the disk is full'
 
+code=0
+"$PROGRAM" --help > /dev/full 2> err || code=$?
+expected='3 settle: the output is incomplete: "standard output": the disk is full'
+if [ "$code $(cat err)" != "$expected" ]; then
+  echo "--help to a full disk: expected '$expected', but got '$code $(cat err)'"
+  exit 1
+fi
+
 # The report is far more than a pipe holds, so its reader has gone before it's all written.
 seq -f 'Party %g has 1' 100000 > many
 { code=0; "$PROGRAM" many 2> err || code=$?; echo "$code" > code; } | true
