@@ -4,6 +4,7 @@
 import cli
 import io
 import system
+import tasks
 import ./plan
 import ./reader
 import ./report
@@ -33,6 +34,13 @@ fn main() -> u8 {
   claim result != 0
     or cli.read<Options> failed _
     or (last report.render returned text and io.printed() == text.bytes)
+
+  // Whatever is printed, 0 means that it was written, and a write that fails exits with 3.
+  claim if result == 0 { io.write_stdout returned _ }
+  claim if io.write_stdout failed _ { result == lost_output }
+
+  // Nothing else prints or ends the run, since it would choose an exit code of its own.
+  claim Console.print never called and tasks.Exit.quit never called
 
   // A book with parties in it is never refused.
   claim if last reader.read_book returned book and not book.parties.is_empty() {
