@@ -69,7 +69,7 @@ For the file above, it prints:
 - **Own gap** is what a party would still lack if everyone paid it in full.
 - **Round** is when a party fell short. Round 1 has those who are short on their own, round 2 those whom they drag down, and so on.
 
-It exits with 0 if it printed a settlement, 1 for a mistake in the file, 2 for a wrong command line or a file that can't be read, and 3 if the report couldn't be written, as on a full disk or a closed pipe.
+It exits with 0 if it printed a settlement or the help, 1 for a mistake in the file, 2 for a wrong command line or a file that can't be read, and 3 if the report or the help couldn't be written, as on a full disk or a closed pipe.
 
 It's for one event, with up to about 200 parties. Larger files may be slow, and aren't refused. A hundred parties who all owe each other take under a second, and two hundred about 8 seconds. The time grows steeply with the number of short parties, even if there are few debts. With three random debts each, two hundred parties take a second, four hundred about 20 seconds, and a thousand hadn't finished after 100. A thousand short parties who each owe only the same creditor take about 13 seconds.
 
@@ -94,7 +94,7 @@ The proofs take Stet's libraries at their word, and suppose that there's enough 
 - Still nobody pays more than they owe or more than they have and receive, anyone who can pay in full does so, a short party keeps nothing, and no money is made or lost.
 - Settling through one pot works. Nobody pays in more than their cash, and the pot ends empty.
 
-**The report** (src/report.stet, src/main.stet). The summary line and every cell of the four main tables have the right text, under the right column. Each debt and each party has one row, and each short party has one in the table for its class. A run that settles a file and exits with 0 has printed just the report, made from the book that it read. Once a file with parties has been read, a run that doesn't crash exits with 0 or 3. After a mistake in a line, nothing is printed on standard output.
+**The report** (src/report.stet, src/main.stet). The summary line and every cell of the four main tables have the right text, under the right column. Each debt and each party has one row, and each short party has one in the table for its class. A run that settles a file and exits with 0 has printed just the report, made from the book that it read. Once a file with parties has been read, a run that doesn't crash exits with 0 or 3. After a mistake in a line, nothing is printed on standard output. A run only exits with 0 once its report or help has been written, and exits with 3 if the write fails.
 
 ### Checked on every run
 

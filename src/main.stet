@@ -55,7 +55,11 @@ fn main() -> u8 {
   // After a mistake in the file, no settlement is printed.
   claim not reader.read_book failed _ or (result == mistake_in_file and io.printed() == "".bytes)
 
-  options = cli.read<Options>("settle") catch e { return cli.report(e) }
+  options = cli.read<Options>("settle", prints_help: false) catch e {
+    if e.reason is not :help { return cli.report(e) }
+    return print(e.help.map(line => "{line}\n").join(""))
+  }
+
   contents = read_file(options.file) catch e { return stop(unreadable_file, "{e}") }
   book = reader.read_book(contents) catch mistake {
     return stop(mistake_in_file, "line {mistake.line}: {mistake.problem.message()}")
@@ -63,7 +67,11 @@ fn main() -> u8 {
 
   if book.parties.is_empty() { return stop(mistake_in_file, "the file names no parties") }
 
-  text = report.render(plan.propose(settlement.settle(book)), options.exact)
+  print(report.render(plan.propose(settlement.settle(book)), options.exact))
+}
+
+// Returns the exit code.
+fn print(text: Str) -> u8 {
   io.write_stdout(text) catch e { return stop(lost_output, "the output is incomplete: {e}") }
 
   0
