@@ -2,7 +2,10 @@
 // in it, such as a zero-width space, and they mustn't change what it means.
 import unicode
 
-pub fn visible(text: Str) -> Text { unicode.split_where(text, is_invisible).join("") }
+pub fn visible(text: Str) -> Text {
+  if text.bytes.is_ascii() { return text }  // Most words are, and none of ASCII is invisible.
+  unicode.split_where(text, is_invisible).join("")
+}
 
 // Marks that change the direction of text are left in, so that their line is refused.
 fn is_invisible(c: Char) -> Bool {
