@@ -94,7 +94,7 @@ The proofs take Stet's libraries at their word, and suppose that there's enough 
 - Still nobody pays more than they owe or more than they have and receive, anyone who can pay in full does so, a short party keeps nothing, and no money is made or lost.
 - Settling through one pot works. Nobody pays in more than their cash, and the pot ends empty.
 
-**The report** (src/report.stet, src/main.stet). The summary line and every cell of the four main tables have the right text, under the right column. Each debt and each party has one row, and each short party has one in the table for its class. A run that settles a file and exits with 0 has printed just the report, made from the book that it read. Once a file with parties has been read, a run that doesn't crash exits with 0 or 3. After a mistake in a line, nothing is printed on standard output. A run only exits with 0 once its report or help has been written, and exits with 3 if the write fails.
+**The report** (src/report.stet, src/main.stet). The summary line and every cell of the four main tables have the right text, under the right column. Each debt and each party has one row, and each short party has one in the table for its class. A run that settles a file and exits with 0 has printed just the report, made from the book that it read. Once a file with parties has been read, a run that doesn't crash exits with 0 or 3. After a mistake in a line, nothing is printed on standard output. Every run, even with `--help`, exits with 3 if its write to standard output fails, and with 0 only if that succeeded.
 
 ### Checked on every run
 
@@ -105,6 +105,6 @@ Before anything is printed, it's checked once more that each party pays in full 
 - That a correct file is accepted as a whole and read without a crash, that a mistake is given the right line and message, and that the order of the lines changes nothing.
 - Where a line ends, which characters are spaces, invisible or unusual line breaks, and which names are the same party, so also that the kind of apostrophe, quote or dash changes nothing. The proofs use the same definitions as the code.
 - That the rounding finishes without a crash. It starts from a library's minimum-cost flow, which isn't proved not to panic, and its search for less error isn't proved to end. Nor are its sums all proved not to overflow.
-- The titles and headings, lining the cells up and putting the tables together, the fractions of `--exact`, the command line, and getting the file's bytes.
+- The titles and headings, lining the cells up and putting the tables together, the fractions of `--exact`, the command line and its help, and getting the file's bytes.
 
 The tests compare small books with a slow model, which tries every set of short parties and every way to round, and read each cell back from the report. test/large.py solves large books again with Python's fractions, round by round. It checks every cell, that the settlement pays the most, and that the rounding has the least error.
