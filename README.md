@@ -94,7 +94,7 @@ The proofs take Stet's libraries at their word, and suppose that there's enough 
 - Still nobody pays more than they owe or more than they have and receive, anyone who can pay in full does so, a short party keeps nothing, and no money is made or lost.
 - Settling through one pot works. Nobody pays in more than their cash, and the pot ends empty.
 
-**The report** (src/report.stet, src/main.stet). The summary line and every cell of the four main tables have the right text, under the right column. Each debt and each party has one row, and each short party has one in the table for its class. A run that settles a file and exits with 0 has printed just the report, made from the book that it read. Once a file with parties has been read, a run that doesn't crash exits with 0 or 3. After a mistake in a line, nothing is printed on standard output. Every run, even with `--help`, exits with 3 if its write to standard output fails, and with 0 only if that succeeded.
+**The report** (src/report.stet, src/main.stet). The summary line and every cell of the four main tables have the right text, under the right column. Each debt and each party has one row, and each short party has one in the table for its class. A run that settles a file and exits with 0 has printed just the report, made from the book that it read. Once a file with parties has been read, a run that doesn't crash exits with 0 or 3. After a mistake in a line, nothing is printed on standard output. A run that doesn't crash, even one with `--help`, exits with 3 if its write to standard output fails, and with 0 only if that succeeded.
 
 ### Checked on every run
 
