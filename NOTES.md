@@ -16,13 +16,17 @@ None.
 10. Changing which of README.md's apostrophes, quotes or dashes a name is typed with never changes any figure or the order of any table.
 11. No settlement is printed for a file in which a line's first word is a `#` and then anything but a digit from 0 to 9.
 12. No settlement is printed for a file in which all of a line's words after `owes`, up to any comment, match a party's name.
+13. Each payment is split into an offset and a part that's sent, and neither is negative. Every party's offsets on what it pays add up to its offsets on what it receives.
+14. No other split sends less money in all.
+15. Made step by step, the transfers never ask anyone to send money that it doesn't yet hold, and leave every party with exactly what it Keeps.
+16. A party's copy shows nobody else's cash, and no debt, payment or transfer between two other parties.
 
 ## Other rules
 - Names that differ only in case, or in how much space is between their words, are the same party, which is shown as its `has` line spells it. A name can't include the lower-case words `has` or `owes`.
 - Invisible characters, such as a zero-width space, a soft hyphen or a byte-order mark, don't change how a line is read or which party it names. But outside its comment, a line can't have control characters or marks that change the direction of text.
 - A line ends at LF, CR LF or CR. Any other line break (U+000B, U+000C, U+0085, U+2028 or U+2029) is a mistake, even in a comment, since editors disagree on whether it begins a new line.
 - Several lines with the same debtor and creditor add up to one debt. A debt of 0 is allowed, and a debt to oneself isn't.
-- Debts in both directions aren't set off. Each is a claim of its own.
+- Debts in both directions are each a claim of their own, and aren't set off before the settlement is worked out. Offsets only say how much of a payment needs no money to move, and change no figure of the settlement.
 - A circle with no cash in it takes the settlement that pays the most. If Ann and Bo owe each other 100 and have nothing, both pay 100.
 - Commas in an amount must separate thousands, so `12,50` and `1.200` are refused.
 - All the cash and debts in a file may add up to at most 92,233,720,368,547,758.07.
@@ -30,3 +34,8 @@ None.
 - Tables are sorted by name, and those dragged down by round first. The order of the file's lines changes nothing.
 - Cents are rounded together. Each payment goes to the nearest cent, unless that would move a party's total by a whole cent. Then the payments that add the least error go the other way. So equal claims may be paid a cent apart, and a larger claim may get a cent less than a smaller one.
 - Who is short is decided by the exact settlement, so a party that's short by less than a cent is listed even if its payments round up to all that it owes. The share paid is rounded down, and so never shows as 100.00%.
+- If several splits send the least, the one that's chosen depends only on the payments and on how the parties' names sort.
+- A party makes all of its transfers in one step: the first at which its cash, and what it was sent in earlier steps, cover them all.
+- A party's copy has the figures and step numbers of the whole report, so it may skip steps.
+- The NAME after `--for` is matched as names in the file are, but a `#` in it never begins a comment, so `Suite # B` doesn't get Suite's copy. It may begin with a dash.
+- `--exact` beside `--for` is refused before the file is read. A mistake in the file is reported before a NAME that matches no party.
