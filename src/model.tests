@@ -137,3 +137,39 @@ pub fn least_rounding_error(book: Book, paid: Fractions) -> i128 {
   errors = roundings.filter_map(payments => rounding_error(book, paid, payments))
   errors.min() else panic("some rounding stays close")
 }
+
+// The least that can be sent of these payments, one for each debt. It starts by sending them all,
+// and while any circle of parties could send less between them, takes that off.
+pub fn least_sent(book: Book, paid: [Int]) -> Int {
+  var sent = copy paid
+  while first_saving(book, paid, sent) is some(changes) {
+    cents = changes.map(((at, sign)) => if sign < 0 { sent[at] } else { paid[at] - sent[at] }).min()
+      else panic("a circle has payments")
+    for (at, sign) in changes { sent[at] += sign * cents }
+  }
+
+  sent.sum()
+}
+
+// Tries every circle. Each of its payments would send more (1) or less (-1).
+fn first_saving(book: Book, paid: [Int], sent: [Int]) -> List<(Int, Int)>? {
+  var paths = List.filled_by(book.parties.size, party => Way { parties: [party], changes: [] })
+  while paths.pop() is some(path) {
+    here = path.parties[path.parties.size - 1]
+    for at, debt in book.debts {
+      can_send_more = debt.debtor == here and sent[at] < paid[at]
+      if not can_send_more and not (debt.creditor == here and sent[at] > 0) { continue }
+
+      (next, sign) = if can_send_more { (debt.creditor, 1) } else { (debt.debtor, -1) }
+      changes = path.changes + [(at, sign)]
+      if next == path.parties[0] and changes.sum(change => change.1) < 0 { return changes }
+      if next > path.parties[0] and not path.parties.has(next) {
+        paths.push(Way { parties: path.parties + [next], changes })
+      }
+    }
+  }
+
+  none
+}
+
+data Way { parties: List<Int>, changes: List<(Int, Int)> }
