@@ -1,4 +1,4 @@
-// settle [--exact] FILE
+// settle [--exact] [--transfers] FILE
 //
 // Reads the cash and debts of a canceled event, and prints a proposed settlement.
 import cli
@@ -8,13 +8,15 @@ import tasks
 import ./plan
 import ./reader
 import ./report
+import ./schedule
 import ./settlement
 
 // Proposes a settlement of debts that not everyone can pay in full. Each line of FILE is either
 // "NAME has AMOUNT" or "NAME owes NAME AMOUNT". Use - for standard input.
 data Options {
   file: cli.FileOrDash,
-  exact: Bool,  // also print the exact fraction that each short party pays
+  exact: Bool,      // also print the exact fraction that each short party pays
+  transfers: Bool,  // also print which payments are offset, and what to send in each step
 }
 
 Options is cli.Cli { file as "FILE" }
@@ -33,7 +35,12 @@ fn main() -> u8 {
 
   claim result != 0
     or cli.read<Options> failed _
-    or (last report.render returned text and io.printed() == text.bytes)
+    or (last cli.read<Options> returned asked
+      and if asked.transfers {
+        last report.render_with_transfers returned text and io.printed() == text.bytes
+      } else {
+        last report.render returned text and io.printed() == text.bytes
+      })
 
   // Whatever is printed, 0 means that it was written, and a write that fails exits with 3.
   claim if result == 0 { io.write_stdout returned _ }
@@ -67,7 +74,10 @@ fn main() -> u8 {
 
   if book.parties.is_empty() { return stop(mistake_in_file, "the file names no parties") }
 
-  print(report.render(plan.propose(settlement.settle(book)), options.exact))
+  proposed = plan.propose(settlement.settle(book))
+  if not options.transfers { return print(report.render(proposed, options.exact)) }
+
+  print(report.render_with_transfers(schedule.arrange(proposed), options.exact))
 }
 
 // Returns the exit code.

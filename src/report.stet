@@ -2,7 +2,9 @@
 import big { Nat }
 import ./clearing { Shares }
 import ./money { show, shown }
+import ./offsets { Split }
 import ./plan { Plan, paid_by, paid_to, totals_fit }
+import ./schedule { Schedule }
 import ./settlement { Settlement, Standing }
 import ./sheet { Sheet }
 
@@ -20,8 +22,16 @@ pub fn render(plan: Plan, with_exact_shares: Bool) -> Text {
   ]
   if with_exact_shares { sheets.push(exact_shares(plan)) }
 
-  "Proposed settlement\n{summary(plan)}\n\n" + sheets.map(sheet => sheet.lay_out()).join("\n")
+  "Proposed settlement\n{summary(plan)}\n\n" + lay_out(sheets)
 }
+
+pub fn render_with_transfers(schedule: Schedule, with_exact_shares: Bool) -> Text {
+  render(schedule.plan, with_exact_shares)
+    + "\n"
+    + lay_out([offset_payments(schedule), transfers(schedule)])
+}
+
+fn lay_out(sheets: [Sheet]) -> Text { sheets.map(sheet => sheet.lay_out()).join("\n") }
 
 fn summary(plan: Plan) -> Text {
   spec all_owed = plan.exact.book.debts.sum(debt => debt.amount)
@@ -165,6 +175,43 @@ fn exact_shares(plan: Plan) -> Sheet {
   }
 
   Sheet { title: "Exact shares (everyone else pays in full)", columns: [:party, :fraction], rows }
+}
+
+fn offset_payments(schedule: Schedule) -> Sheet {
+  rows = schedule.splits.filter(split => split.offset > 0).map(split => {
+    row: List<Text> = [
+      name(schedule.plan, split.debt.debtor),
+      name(schedule.plan, split.debt.creditor),
+      show(split.offset + split.sent),
+      show(split.offset),
+      show(split.sent),
+    ]
+    row
+  })
+
+  title = "Offsets (these count as paid, and no money moves)"
+  Sheet { title, columns: [:from, :to, :paid, :offset, :sent], rows }
+}
+
+fn transfers(schedule: Schedule) -> Sheet {
+  rows = sent_by_step(schedule).map(split => {
+    row: List<Text> = [
+      "{schedule.steps[split.debt.debtor]}",
+      name(schedule.plan, split.debt.debtor),
+      name(schedule.plan, split.debt.creditor),
+      show(split.sent),
+    ]
+    row
+  })
+
+  title = "Transfers (finish each step before the next)"
+  Sheet { title, columns: [:step, :from, :to, :amount], rows }
+}
+
+fn sent_by_step(schedule: Schedule) -> List<Split> {
+  schedule.splits
+    .filter(split => split.sent > 0)
+    .sorted_by(split => schedule.steps[split.debt.debtor])
 }
 
 fn lowest_terms(numerator: Nat, denominator: Nat) -> Text {

@@ -110,6 +110,40 @@ fn expect_same_as_model(book: Book) {
   ]
   expect read_back(render(proposed, true)) == expected
   expect read_back(render(proposed, false)) == expected[..5]
+
+  arranged = schedule.arrange(proposed)
+  added = transfer_tables(arranged)
+  expect read_back(render_with_transfers(arranged, true)) == expected + added
+  expect read_back(render_with_transfers(arranged, false)) == expected[..5] + added
+}
+
+// The splits and the steps have their own tests.
+fn transfer_tables(arranged: Schedule) -> List<List<Text>> {
+  var offset_rows = List<List<Text>>()
+  var by_step = List.filled(party_count + 1, List<List<Text>>())
+  for at, payment in arranged.plan.payments {
+    (from, to) = ("P{payment.debt.debtor}", "P{payment.debt.creditor}")
+    sent = arranged.splits[at].sent
+    step = arranged.steps[payment.debt.debtor]
+    if sent < payment.paid {
+      offset_rows.push([from, to, show(payment.paid), show(payment.paid - sent), show(sent)])
+    }
+
+    if sent > 0 { by_step[step].push(["{step}", from, to, show(sent)]) }
+  }
+
+  [
+    table_of(
+      "Offsets (these count as paid, and no money moves)",
+      "From|To|Paid|Offset|Sent",
+      offset_rows,
+    ),
+    table_of(
+      "Transfers (finish each step before the next)",
+      "Step|From|To|Amount",
+      by_step.flat_map(rows => rows),
+    ),
+  ]
 }
 
 test "a small book's report matches the model" (sketch: Sketch) {

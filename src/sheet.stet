@@ -19,6 +19,10 @@ pub table Column | heading: Str             | align: unicode.Align {
   round          | "Round"                  | :right
   fraction       | "Fraction of each claim" | :left
   underpaid_by   | "Underpaid by"           | :left
+  offset         | "Offset"                 | :right
+  sent           | "Sent"                   | :right
+  step           | "Step"                   | :right
+  amount         | "Amount"                 | :right
 }
 
 pub data Sheet { title: Text, columns: List<Column>, rows: List<List<Text>> }
