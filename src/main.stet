@@ -1,10 +1,12 @@
 // settle [--exact] [--transfers] FILE
+// settle --for NAME FILE
 //
 // Reads the cash and debts of a canceled event, and prints a proposed settlement.
 import cli
 import io
 import system
 import tasks
+import ./book { Book }
 import ./plan
 import ./reader
 import ./report
@@ -13,16 +15,20 @@ import ./settlement
 
 // Proposes a settlement of debts that not everyone can pay in full. Each line of FILE is either
 // "NAME has AMOUNT" or "NAME owes NAME AMOUNT". Use - for standard input.
+// An offset is the part of a payment that would only go round a circle, so it counts as paid and
+// isn't sent. The rest is sent in steps, each of which has to be finished before the next.
 data Options {
   file: cli.FileOrDash,
-  exact: Bool,      // also print the exact fraction that each short party pays
-  transfers: Bool,  // also print which payments are offset, and what to send in each step
-}
+  exact: Bool,          // also print the exact fraction that each short party pays
+  transfers: Bool,      // also print which payments are offset, and what to send in each step
+  party: cli.AnyText?,  // print only this party's rows, to send to it (not with --exact)
+} where party is none or not exact, "--exact can't be used with --for"
 
-Options is cli.Cli { file as "FILE" }
+Options is cli.Cli { file as "FILE", party as "--for NAME" }
 
 const mistake_in_file: u8 = 1
 const unreadable_file: u8 = 2
+const no_such_party: u8 = 2
 const lost_output: u8 = 3
 
 fn main() -> u8 {
@@ -36,7 +42,9 @@ fn main() -> u8 {
   claim result != 0
     or cli.read<Options> failed _
     or (last cli.read<Options> returned asked
-      and if asked.transfers {
+      and if asked.party is not none {
+        last report.render_copy returned text and io.printed() == text.bytes
+      } else if asked.transfers {
         last report.render_with_transfers returned text and io.printed() == text.bytes
       } else {
         last report.render returned text and io.printed() == text.bytes
@@ -49,10 +57,13 @@ fn main() -> u8 {
   // Nothing else prints or ends the run, since it would choose an exit code of its own.
   claim Console.print never called and tasks.Exit.quit never called
 
-  // A book with parties in it is never refused.
-  claim if last reader.read_book returned book and not book.parties.is_empty() {
-    result == 0 or result == lost_output
-  }
+  // A book with parties in it is never refused, unless --for names none of them.
+  claim reader.find_party returned none
+    or if last reader.read_book returned book and not book.parties.is_empty() {
+      result == 0 or result == lost_output
+    }
+
+  claim if reader.find_party returned none { result == no_such_party and io.printed() == "".bytes }
 
   // The report is asked for the exact shares just when the command line has --exact.
   claim before report.render(_, with_exact_shares) {
@@ -74,10 +85,19 @@ fn main() -> u8 {
 
   if book.parties.is_empty() { return stop(mistake_in_file, "the file names no parties") }
 
+  if options.party is some(name) { return print_copy(book, name.text()) }
+
   proposed = plan.propose(settlement.settle(book))
   if not options.transfers { return print(report.render(proposed, options.exact)) }
 
   print(report.render_with_transfers(schedule.arrange(proposed), options.exact))
+}
+
+// Returns the exit code.
+fn print_copy(take book: Book, name: Str) -> u8 {
+  party = reader.find_party(book.parties, name)
+    else return stop(no_such_party, "the file has no party called \"{name}\"")
+  print(report.render_copy(schedule.arrange(plan.propose(settlement.settle(book))), party))
 }
 
 // Returns the exit code.

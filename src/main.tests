@@ -5,6 +5,7 @@ const wedding: Str = embed "../examples/wedding.txt"
 const wedding_report: Str = embed "../examples/wedding.out"
 const eleven: Str = embed "../examples/eleven.txt"
 const eleven_transfers: Str = embed "../examples/eleven-transfers.out"
+const eleven_caterer: Str = embed "../examples/eleven-caterer.out"
 
 fn with_tool(scene: fn()) {
   scenarios.run(main, autostart: false, files: [("wedding.txt", wedding)], scene)
@@ -452,13 +453,94 @@ test "the transfers come after the exact shares, and those who have the cash go 
   })
 }
 
+test "--for prints one party's copy, and --transfers beside it changes nothing" with scenarios {
+  arguments = each("--for caterer -", "--transfers --for caterer -")
+  with_tool(() => {
+    expect run_command(arguments, input: eleven) == CommandResult { stdout: eleven_caterer }
+  })
+}
+
+test "--for matches a name as the file does" with scenarios {
+  input = """
+    Planner has 3,000
+    Maria's Flowers has 0
+    Grower has 0
+    Sponsor has 90,000
+    Sponsor owes Planner 25,000
+    Planner owes Maria's Flowers 4,000
+    Maria's Flowers owes Grower 2,000
+    """
+  expected = """
+    Settlement for Maria's Flowers
+
+    Payments
+      From             To                   Owed      Paid  Unpaid
+      Maria's Flowers  Grower           2,000.00  2,000.00    0.00
+      Planner          Maria's Flowers  4,000.00  4,000.00    0.00
+
+    Parties
+      Party            Cash  Receives      Pays       Net     Keeps
+      Maria's Flowers  0.00  4,000.00  2,000.00  2,000.00  2,000.00
+
+    Offsets (these count as paid, and no money moves)
+      None.
+
+    Transfers (finish each step before the next)
+      Step  From             To                 Amount
+         2  Planner          Maria's Flowers  4,000.00
+         3  Maria's Flowers  Grower           2,000.00
+
+    """
+  name = each("MARIA’S  flowers", " maria's\u{a0}\u{200b}\tFlo\u{ad}wers ")
+  with_tool(() => {
+    expect run_command("--transfers --for \"{name}\" -", input: input)
+      == CommandResult { stdout: expected }
+  })
+}
+
+test "a name that looks like a figure, a step or an option gets only its own rows" with scenarios {
+  name = each("1", "5.00", "-x")
+  with_tool(() => {
+    input = "Ann has 5\nBo has 0\nAnn owes Bo 5\n{name} has 0\n"
+    output = run_command("--for {name} -", input: input).stdout
+    expect output.starts_with("Settlement for {name}\n")
+    expect output.count("None.") == 3 and not output.contains("Ann") and not output.contains("Bo")
+  })
+}
+
+test "--for a name that's no party's is refused, after any mistake in the file" with scenarios {
+  name = each("Zelda", "An", "Ann # B", "")
+  with_tool(() => {
+    arguments = "--for '{name}' -"
+    expect run_command(arguments, input: "Ann has 5\nBo has 0\nAnn owes Bo 10\n")
+      == CommandResult { exit_code: 2, stderr: "settle: the file has no party called \"{name}\"\n" }
+    expect run_command(arguments, input: "Ann has 5\nAnn owes Ann 1\n")
+      == CommandResult { exit_code: 1, stderr: "settle: line 2: Ann can't owe itself\n" }
+    expect run_command(arguments, input: "")
+      == CommandResult { exit_code: 1, stderr: "settle: the file names no parties\n" }
+  })
+}
+
+test "--exact beside --for is a wrong command line" with scenarios {
+  with_tool(() => {
+    expect run_command("--for Ann --exact -", input: "Ann has 5\nBo has 0\nAnn owes Bo 10\n")
+      == CommandResult {
+        exit_code: 2,
+        stderr: "settle: --exact can't be used with --for (see --help)\n",
+      }
+  })
+}
+
 test "the help is printed on standard output" with scenarios {
   help = """
     usage: settle [options] FILE
     Proposes a settlement of debts that not everyone can pay in full. Each line of FILE is either
     "NAME has AMOUNT" or "NAME owes NAME AMOUNT". Use - for standard input.
+    An offset is the part of a payment that would only go round a circle, so it counts as paid and
+    isn't sent. The rest is sent in steps, each of which has to be finished before the next.
       --exact      also print the exact fraction that each short party pays
       --transfers  also print which payments are offset, and what to send in each step
+      --for NAME   print only this party's rows, to send to it (not with --exact)
       -h, --help
 
     """

@@ -1,7 +1,7 @@
 // Reads the planner's file, in which each line is `NAME has AMOUNT` or `NAME owes NAME AMOUNT`.
 import ./book { Book, Cents, Debt, Party }
 import ./problem { Problem }
-import ./spelling { key_of }
+import ./spelling { key_of, visible_words }
 import ./statement {
   Statement, is_blank, lacks_amount, looks_commented_out, party_given_cash, read_statement,
 }
@@ -34,6 +34,13 @@ pub fn read_book(file: [u8]) -> Book {
   parties = gather_parties(statements)
   debts = gather_debts(statements, parties)
   Book { parties, debts }
+}
+
+// Matches a name from outside the file as one in it is. A # doesn't begin a comment here, or
+// "Suite # B" would be taken for Suite.
+pub fn find_party(parties: [Party], name: Str) -> Size? {
+  key = key_of(visible_words(name).join(" "))
+  parties.find_where(party => key_of(party.name) == key)
 }
 
 // Each line is either blank, or is read as one statement that says what the line does.

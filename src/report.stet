@@ -1,4 +1,4 @@
-// Lays out the proposed settlement for the planner.
+// Lays out the proposed settlement for the planner, or for one party.
 import big { Nat }
 import ./clearing { Shares }
 import ./money { show, shown }
@@ -29,6 +29,21 @@ pub fn render_with_transfers(schedule: Schedule, with_exact_shares: Bool) -> Tex
   render(schedule.plan, with_exact_shares)
     + "\n"
     + lay_out([offset_payments(schedule), transfers(schedule)])
+}
+
+// One party's copy, which can be sent to it.
+pub fn render_copy(schedule: Schedule, party: Size) -> Text {
+  "Settlement for {name(schedule.plan, party)}\n\n" + lay_out(sheets_of_copy(schedule, party))
+}
+
+fn sheets_of_copy(schedule: Schedule, party: Size) -> List<Sheet> {
+  own_name = name(schedule.plan, party)
+  [
+    payments(schedule.plan).about(own_name),
+    parties(schedule.plan).about(own_name),
+    offset_payments(schedule).about(own_name),
+    transfers(schedule).about(own_name),
+  ]
 }
 
 fn lay_out(sheets: [Sheet]) -> Text { sheets.map(sheet => sheet.lay_out()).join("\n") }

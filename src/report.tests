@@ -115,6 +115,17 @@ fn expect_same_as_model(book: Book) {
   added = transfer_tables(arranged)
   expect read_back(render_with_transfers(arranged, true)) == expected + added
   expect read_back(render_with_transfers(arranged, false)) == expected[..5] + added
+
+  for party in 0..party_count {
+    heading: List<List<Text>> = [["Settlement for P{party}"]]
+    expect read_back(render_copy(arranged, party))
+      == heading + (expected[1..3] + added).map(lines => rows_naming("P{party}", lines))
+  }
+}
+
+fn rows_naming(party: Str, lines: [Text]) -> List<Text> {
+  kept = lines[2..].filter(line => line.split('|').has(party))
+  if kept.is_empty() { [lines[0], "None."] } else { lines[..2] + kept }
 }
 
 // The splits and the steps have their own tests.

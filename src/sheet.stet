@@ -34,6 +34,15 @@ pub spec fn Sheet.cell(self, row: Int, column: Column) -> [u8] {
   if at < cells.size { cells[at].bytes } else { [] }
 }
 
+// Keeps only the rows that have this name under From, To or Party.
+pub fn Sheet.about(self, name: Str) -> Sheet {
+  rows = @rows.filter(cells => any at, column in @columns {
+    column is :from | :to | :party and cells[at] == name
+  })
+
+  Sheet { title: @title, columns: @columns, rows }
+}
+
 pub fn Sheet.lay_out(self) -> Text {
   if @rows.is_empty() { return "{@title}\n  None.\n" }
 

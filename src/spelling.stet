@@ -12,6 +12,10 @@ fn is_invisible(c: Char) -> Bool {
   unicode.is_default_ignorable(c) and not c.is_unsafe_to_print()
 }
 
+pub fn visible_words(text: Str) -> List<Str> {
+  unicode.words(text).filter(word => visible(word) != "")
+}
+
 // Two names are the same party if they have the same key.
 pub fn key_of(name: Str) -> Text {
   var plain = ""

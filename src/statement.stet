@@ -3,7 +3,7 @@ import unicode
 import ./book { Cents }
 import ./money
 import ./problem { Problem }
-import ./spelling { key_of, visible }
+import ./spelling { key_of, visible, visible_words }
 
 // A line with no creditor gives a party's cash.
 pub data Statement { line: Int, party: Text, creditor: Text?, amount: Cents }
@@ -146,7 +146,7 @@ fn words_of(text: Str) -> List<Str> {
   claim result.is_prefix_of(all_words) and every word in result { visible(word) != "#" }
   claim result.size == all_words.size or visible(all_words[result.size]) == "#"
 
-  var words = unicode.words(text).filter(word => visible(word) != "")
+  var words = visible_words(text)
   if words.find_where(word => visible(word) == "#") is some(at) { words.truncate(at) }
   words
 }
