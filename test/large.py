@@ -20,16 +20,16 @@ def read(amount):
     return int(amount.replace(",", "").replace(".", ""))
 
 
-def settle(cash, debts):
-    """Returns the summary line that the program prints, and the rows of each table."""
+def settle(cash, debts, *options):
+    """Returns the line above the tables that the program prints, and the rows of each table."""
     lines = [f"{party} has {show(cents)}" for party, cents in cash.items()]
     lines += [f"{a} owes {b} {show(cents)}" for (a, b), cents in debts.items()]
     output = subprocess.run(
-        [os.environ["PROGRAM"], "--exact", "-"],
+        [os.environ["PROGRAM"], *options, "-"],
         input="\n".join(lines), stdout=subprocess.PIPE, text=True, check=True,
     ).stdout
     summary, *tables = output.split("\n\n")
-    return summary.splitlines()[1], *(
+    return summary.splitlines()[-1], *(
         [re.split(r"  +", row.strip()) for row in table.splitlines()[2:]] for table in tables
     )
 
@@ -111,6 +111,10 @@ def has_least_error(cash, exact, paid):
         (*((b, a) if error > 0 else (a, b)), int((1 - 2 * abs(error)) * scale) if is_payment else 0)
         for a, b, error, is_payment in errors if error
     ]
+    return has_no_negative_cycle(edges)
+
+
+def has_no_negative_cycle(edges):
     distances = {node: 0 for a, b, _ in edges for node in (a, b)}
     for _ in range(len(distances) + 1):
         before = dict(distances)
@@ -121,8 +125,51 @@ def has_least_error(cash, exact, paid):
     return False
 
 
+def check_transfers(cash, payments, parties, offsets, transfers):
+    """Checks the last two tables against the first two, by making the transfers."""
+    paid = {(row[0], row[1]): read(row[3]) for row in payments}
+    sent = dict.fromkeys(paid, 0) | {(a, b): read(amount) for _, a, b, amount in transfers}
+    assert all(0 <= sent[pair] <= paid[pair] for pair in sent)
+    assert offsets == [
+        [*pair, show(cents), show(cents - sent[pair]), show(sent[pair])]
+        for pair, cents in paid.items() if sent[pair] < cents
+    ]
+
+    # No circle of parties could send less between them.
+    could_send_more = [(a, b, 1) for a, b in paid if sent[a, b] < paid[a, b]]
+    assert has_no_negative_cycle(could_send_more + [(b, a, -1) for a, b in paid if sent[a, b]])
+
+    sends, _ = totals(cash, sent)
+    purses, waiting, made = dict(cash), [pair for pair in paid if sent[pair]], []
+    for step in range(1, len(cash)):
+        ready = {party for party in cash if purses[party] >= sends[party]}
+        for a, b in waiting:
+            if a in ready:
+                purses[a] -= sent[a, b]
+                purses[b] += sent[a, b]
+                made.append([str(step), a, b, show(sent[a, b])])
+        waiting = [(a, b) for a, b in waiting if a not in ready]
+    assert transfers == made and not waiting
+    assert purses == {row[0]: read(row[5]) for row in parties}
+
+
+def check_only_transfers(cash, debts):
+    """This is for a book that's too large to solve again in Python."""
+    _, payments, parties, _, _, offsets, transfers = settle(cash, debts, "--transfers")
+    check_transfers(cash, payments, parties, offsets, transfers)
+
+
+def check_copy(cash, debts, party, tables):
+    own_rows = [[row for row in table if party in row] for table in tables]
+    assert settle(cash, debts, "--for", party) == (f"Settlement for {party}", *own_rows)
+
+
 def check(cash, debts):
-    summary, payments, parties, on_their_own, dragged_down, fractions = settle(cash, debts)
+    summary, *tables = settle(cash, debts, "--exact", "--transfers")
+    payments, parties, on_their_own, dragged_down, fractions, offsets, transfers = tables
+    assert settle(cash, debts, "--exact") == (summary, *tables[:5])
+    check_transfers(cash, payments, parties, offsets, transfers)
+    check_copy(cash, debts, parties[1][0], [payments, parties, offsets, transfers])
 
     shares, rounds = play_rounds(cash, debts)
     short = sorted(rounds)
@@ -203,8 +250,20 @@ def near_ties(size):
     return cash, {(a, b): 10**12 + rng.randrange(1000) for a in debtors for b in creditors}
 
 
+def ladder(size):
+    """Everyone owes everyone else a little, and the next party a lot, so money has far to go."""
+    rng = random.Random(size)
+    cash = {f"P{n}": 10**9 if n else 10**13 for n in range(size)}
+    return cash, {
+        (f"P{a}", f"P{b}"): 10**12 + rng.randrange(10**8) if b == a + 1 else rng.randrange(1, 99)
+        for a in range(size) for b in range(size) if a != b
+    }
+
+
 check(*tangle(80, 5_000_000))
 check(*tangle(20, 2**63 // 400))  # The total is about half of the most that's allowed.
 check(*ring(500))
 check(*cashless_circles(8, 12))
 check(*near_ties(30))
+check_only_transfers(*tangle(200, 5_000_000))
+check_only_transfers(*ladder(200))
