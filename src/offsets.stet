@@ -21,13 +21,14 @@ pub fn split_payments(plan: Plan) -> List<Split> {
     heights: List.filled(plan.accounts.size, 0),
   }
 
-  dealings = dealings_of(search.splits, plan.accounts.size)
+  var dealings = search.dealings()
   while search.unsent.any(cents => cents > 0) {
     routes = search.routes(dealings)
     if routes.nearest_first.any(party => search.unsent[party] > 0) {
       search.pass_on(dealings, routes)
     } else {
       search.raise(routes)
+      dealings = search.dealings()
     }
   }
 
@@ -40,10 +41,12 @@ type Search {
   heights: List<Int>,
 }
 
-// For each party, the positions of the payments that it makes or receives.
-fn dealings_of(splits: [Split], party_count: Size) -> List<List<Size>> {
-  var dealings = List.filled(party_count, List<Size>())
-  for at, split in splits {
+// For each party, the positions of the payments that it makes or receives and that go one height
+// up. No other payment's split can change.
+fn Search.dealings(self) -> List<List<Size>> {
+  var dealings = List.filled(@heights.size, List<Size>())
+  for at, split in @splits {
+    if @heights[split.debt.creditor] - @heights[split.debt.debtor] != 1 { continue }
     dealings[split.debt.debtor].push(at)
     dealings[split.debt.creditor].push(at)
   }
@@ -57,10 +60,8 @@ fn other_party(debt: Debt, party: Size) -> Size {
 
 // How much one of a payment's parties can pass to the other. The debtor does so by sending more,
 // and the creditor by being sent less.
-fn Search.room(self, at: Size, from: Size) -> Cents {
-  split = @splits[at]
-  if @heights[split.debt.creditor] - 1 != @heights[split.debt.debtor] { return 0 }
-  if from == split.debt.debtor { split.offset } else { split.sent }
+fn Split.room(self, from: Size) -> Cents {
+  if from == @debt.debtor { @offset } else { @sent }
 }
 
 // The parties that have room to pass money to one that's waiting, and over how few payments.
@@ -81,7 +82,7 @@ fn Search.routes(self, dealings: [List<Size>]) -> Routes {
     distance = distances[party] else panic("a party that's listed has a distance")
     for at in dealings[party] {
       other = other_party(@splits[at].debt, party)
-      if distances[other] is none and @room(at, other) > 0 {
+      if distances[other] is none and @splits[at].room(other) > 0 {
         nearest_first.push(other)
         distances[other] = distance + 1
       }
@@ -110,7 +111,7 @@ fn Routes.is_nearer(self, party: Size, than: Size) -> Bool {
 // Passes as much as a party has yet to send over one payment, or as much as there's room for.
 fn Search.pass(edit self, at: Size, from: Size) {
   debt = @splits[at].debt
-  cents = min(@unsent[from], @room(at, from))
+  cents = min(@unsent[from], @splits[at].room(from))
   change = if from == debt.debtor { cents } else { -cents }
   @splits[at] = Split { debt, offset: @splits[at].offset - change, sent: @splits[at].sent + change }
   @unsent[debt.debtor] -= change
