@@ -39,6 +39,16 @@ fn main() -> u8 {
       and proposed.exact.book == book
   }
 
+  // A copy is from the same book, and is for the party that --for names.
+  claim before report.render_copy(arranged, party) {
+    last read_file returned contents
+      and reader.read_book(contents) returns book
+      and arranged.plan.exact.book == book
+      and last cli.read<Options> returned asked
+      and asked.party is some(name)
+      and reader.find_party(book.parties, name.text()) == party
+  }
+
   claim result != 0
     or cli.read<Options> failed _
     or (last cli.read<Options> returned asked
@@ -62,6 +72,13 @@ fn main() -> u8 {
     or if last reader.read_book returned book and not book.parties.is_empty() {
       result == 0 or result == lost_output
     }
+
+  claim before reader.find_party(parties, name) {
+    last reader.read_book returned book
+      and parties == book.parties
+      and last cli.read<Options> returned asked
+      and asked.party?.text() == name
+  }
 
   claim if reader.find_party returned none { result == no_such_party and io.printed() == "".bytes }
 
@@ -95,6 +112,8 @@ fn main() -> u8 {
 
 // Returns the exit code.
 fn print_copy(take book: Book, name: Str) -> u8 {
+  proved require every party in 0..book.parties.size { book.has_a_name_of_its_own(party) }
+
   party = reader.find_party(book.parties, name)
     else return stop(no_such_party, "the file has no party called \"{name}\"")
   print(report.render_copy(schedule.arrange(plan.propose(settlement.settle(book))), party))

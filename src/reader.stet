@@ -39,9 +39,15 @@ pub fn read_book(file: [u8]) -> Book {
 // Matches a name from outside the file as one in it is. A # doesn't begin a comment here, or
 // "Suite # B" would be taken for Suite.
 pub fn find_party(parties: [Party], name: Str) -> Size? {
-  key = key_of(visible_words(name).join(" "))
+  spec wanted = key_of_name(name)
+  claim if result is some(at) { at < parties.size and key_of(parties[at].name) == wanted }
+  claim (result is none) == every party in parties { key_of(party.name) != wanted }
+
+  key = key_of_name(name)
   parties.find_where(party => key_of(party.name) == key)
 }
+
+fn key_of_name(name: Str) -> Text { key_of(visible_words(name).join(" ")) }
 
 // Each line is either blank, or is read as one statement that says what the line does.
 spec fn are_read_from(statements: [Statement], lines: [[u8]]) -> Bool {

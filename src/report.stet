@@ -1,12 +1,13 @@
 // Lays out the proposed settlement for the planner, or for one party.
 import big { Nat }
+import ./book { Book, Debt }
 import ./clearing { Shares }
 import ./money { show, shown }
 import ./offsets { Split }
 import ./plan { Plan, paid_by, paid_to, totals_fit }
 import ./schedule { Schedule }
 import ./settlement { Settlement, Standing }
-import ./sheet { Sheet }
+import ./sheet { Sheet, is_about }
 
 type Percent = Decimal(2)
 
@@ -33,17 +34,63 @@ pub fn render_with_transfers(schedule: Schedule, with_exact_shares: Bool) -> Tex
 
 // One party's copy, which can be sent to it.
 pub fn render_copy(schedule: Schedule, party: Size) -> Text {
+  proved require schedule.plan.exact.book.has_a_name_of_its_own(party)
+
   "Settlement for {name(schedule.plan, party)}\n\n" + lay_out(sheets_of_copy(schedule, party))
 }
 
+// `whole` has a row for each of the debts, and `part` has those that are owed by or to the party.
+spec fn has_own_rows(part: Sheet, whole: Sheet, debts: [Debt], party: Int) -> Bool {
+  part.columns == whole.columns
+    and whole.rows.size == debts.size
+    and every cells in part.rows {
+      any row, debt in debts {
+        (debt.debtor == party or debt.creditor == party) and cells == whole.rows[row]
+      }
+    }
+    and every row, debt in debts {
+      if debt.debtor == party or debt.creditor == party { part.rows.has(whole.rows[row]) }
+    }
+}
+
 fn sheets_of_copy(schedule: Schedule, party: Size) -> List<Sheet> {
+  spec plan = schedule.plan
+  spec with_offsets = schedule.splits.filter(split => split.offset > 0).map(split => split.debt)
+  spec with_transfers = sent_by_step(schedule).map(split => split.debt)
+  proved require plan.exact.book.has_a_name_of_its_own(party)
+  claim result.size == 4
+
+  // It shows nobody else's cash.
+  claim result[1].columns == parties(plan).columns
+    and not result[1].rows.is_empty()
+    and every cells in result[1].rows { cells == parties(plan).rows[party] }
+
+  // It shows no debt, payment or transfer between two other parties, and leaves out none of its
+  // own.
+  claim has_own_rows(result[0], payments(plan), plan.exact.book.debts, party)
+  claim has_own_rows(result[2], offset_payments(schedule), with_offsets, party)
+  claim has_own_rows(result[3], transfers(schedule), with_transfers, party)
+
   own_name = name(schedule.plan, party)
+  proof the_name_finds_its_rows(payments(plan), plan.exact.book.debts, own_name, party)
+  proof the_name_finds_its_rows(offset_payments(schedule), with_offsets, own_name, party)
+  proof the_name_finds_its_rows(transfers(schedule), with_transfers, own_name, party)
   [
     payments(schedule.plan).about(own_name),
     parties(schedule.plan).about(own_name),
     offset_payments(schedule).about(own_name),
     transfers(schedule).about(own_name),
   ]
+}
+
+proof fn the_name_finds_its_rows(whole: Sheet, debts: [Debt], own_name: Str, party: Int) {
+  require whole.rows.size == debts.size,
+    every row, debt in debts {
+      is_about(whole.columns, whole.rows[row], own_name)
+        == (debt.debtor == party or debt.creditor == party)
+    }
+
+  claim if whole.about(own_name) returns part { has_own_rows(part, whole, debts, party) }
 }
 
 fn lay_out(sheets: [Sheet]) -> Text { sheets.map(sheet => sheet.lay_out()).join("\n") }
@@ -192,7 +239,23 @@ fn exact_shares(plan: Plan) -> Sheet {
   Sheet { title: "Exact shares (everyone else pays in full)", columns: [:party, :fraction], rows }
 }
 
+spec fn shows_who_pays(sheet: Sheet, row: Int, book: Book, debt: Debt) -> Bool {
+  debt.debtor < book.parties.size
+    and debt.creditor < book.parties.size
+    and sheet.cell(row, :from) == book.parties[debt.debtor].name
+    and sheet.cell(row, :to) == book.parties[debt.creditor].name
+}
+
 fn offset_payments(schedule: Schedule) -> Sheet {
+  spec listed = schedule.splits.filter(split => split.offset > 0)
+  claim result.rows.size == listed.size
+  claim every row, split in listed {
+    shows_who_pays(result, row, schedule.plan.exact.book, split.debt)
+      and result.cell(row, :paid) == shown(split.offset + split.sent)
+      and result.cell(row, :offset) == shown(split.offset)
+      and result.cell(row, :sent) == shown(split.sent)
+  }
+
   rows = schedule.splits.filter(split => split.offset > 0).map(split => {
     row: List<Text> = [
       name(schedule.plan, split.debt.debtor),
@@ -209,6 +272,14 @@ fn offset_payments(schedule: Schedule) -> Sheet {
 }
 
 fn transfers(schedule: Schedule) -> Sheet {
+  spec listed = sent_by_step(schedule)
+  claim result.rows.size == listed.size
+  claim every row, split in listed {
+    shows_who_pays(result, row, schedule.plan.exact.book, split.debt)
+      and result.cell(row, :step) == signed_decimal(schedule.steps[split.debt.debtor])
+      and result.cell(row, :amount) == shown(split.sent)
+  }
+
   rows = sent_by_step(schedule).map(split => {
     row: List<Text> = [
       "{schedule.steps[split.debt.debtor]}",
@@ -224,6 +295,11 @@ fn transfers(schedule: Schedule) -> Sheet {
 }
 
 fn sent_by_step(schedule: Schedule) -> List<Split> {
+  claim is_permutation(result, schedule.splits.filter(split => split.sent > 0))
+  claim every at in 1..result.size {
+    schedule.steps[result[at - 1].debt.debtor] <= schedule.steps[result[at].debt.debtor]
+  }
+
   schedule.splits
     .filter(split => split.sent > 0)
     .sorted_by(split => schedule.steps[split.debt.debtor])
