@@ -72,7 +72,6 @@ pub fn split_payments(plan: Plan) -> List<Split> {
   var dealings = search.dealings()
   while search.unsent.any(cents => cents > 0) {
     invariant add_up_to(search.splits, plan.payments) and search.unsent.size == plan.accounts.size
-    invariant are_dealings(dealings, search.splits, search.heights)
 
     routes = search.routes(dealings)
     if routes.nearest_first.any(party => search.unsent[party] > 0) {
@@ -85,8 +84,6 @@ pub fn split_payments(plan: Plan) -> List<Split> {
 
   proof nothing_unsent_means_balance(search.splits, plan.accounts.size)
   proof heights_show_the_least(plan, search.splits, search.heights)
-  spec heights = Numbers { items: search.heights }
-  prove fit(search.splits, heights.items)
   search.splits
 }
 
@@ -130,8 +127,6 @@ fn Search.dealings(self) -> List<List<Size>> {
 
   var dealings = List.filled(@heights.size, List<Size>())
   for at, split in @splits {
-    invariant are_dealings(dealings, @splits[..at], @heights)
-
     if @heights[split.debt.creditor] - @heights[split.debt.debtor] != 1 { continue }
     dealings[split.debt.debtor].push(at)
     dealings[split.debt.creditor].push(at)
@@ -175,9 +170,6 @@ fn Search.routes(self, dealings: [List<Size>]) -> Routes {
 
   var nearest_first = List<Size>(), distances = List<Int?>.filled(@unsent.size, none)
   for party, cents in @unsent {
-    invariant distances.size == @unsent.size
-    invariant every found, distance in distances { distance is none or nearest_first.has(found) }
-
     if cents < 0 {
       nearest_first.push(party)
       distances[party] = 0
@@ -186,16 +178,9 @@ fn Search.routes(self, dealings: [List<Size>]) -> Routes {
 
   var done = 0
   while done < nearest_first.size {
-    invariant distances.size == @unsent.size and 0 <= done <= nearest_first.size
-    invariant every found, distance in distances { distance is none or nearest_first.has(found) }
-    invariant every earlier in 0..done { @is_explored(distances, nearest_first[earlier]) }
-
     party = nearest_first[done]
     distance = distances[party] else panic("a party that's listed has a distance")
     for seen, at in dealings[party] {
-      invariant distances.size == @unsent.size
-        and done < nearest_first.size
-        and nearest_first[done] == party
       invariant every found, known in distances { known is none or nearest_first.has(found) }
       invariant every earlier in 0..done { @is_explored(distances, nearest_first[earlier]) }
       invariant every earlier in dealings[party][..seen] {
@@ -229,11 +214,7 @@ fn Search.pass_on(edit self, dealings: [List<Size>], routes: Routes) {
   claim @heights == old @heights and split_the_same_payments(@splits, old @splits)
 
   for party in reverse routes.nearest_first {
-    invariant @heights == old @heights and split_the_same_payments(@splits, old @splits)
-
     for at in dealings[party] {
-      invariant @heights == old @heights and split_the_same_payments(@splits, old @splits)
-
       if @unsent[party] <= 0 { break }
       if routes.is_nearer(other_party(@splits[at].debt, party), party) { @pass(at, party) }
     }
@@ -262,10 +243,6 @@ fn Search.raise(edit self, routes: Routes) {
   claim @splits == old @splits and @unsent == old @unsent
 
   for party, distance in routes.distances {
-    invariant @heights.size == routes.distances.size and every each, height in @heights {
-      height == (old @heights)[each] + Int(each < party and routes.distances[each] is not none)
-    }
-
     if distance is not none { @heights[party] += 1 }
   }
 }

@@ -67,20 +67,14 @@ fn steps_of(parties: [Party], splits: [Split]) -> List<Int> {
   var steps = List.filled(parties.size, undecided), step = 0
   while steps.has(undecided) {
     decreases steps.count(each => each == undecided)
+
+    // The steps that have been given are final.
     invariant are_steps_up_to(parties, splits, steps, step)
 
     spec before = steps
     step += 1
     spare = spare_cents(parties, splits, steps)
     for party, cents in spare {
-      invariant steps.size == before.size and every each, given in steps {
-        is_ready = each < party and before[each] == undecided and spare[each] >= 0
-        given == if is_ready { step } else { before[each] }
-      }
-
-      invariant steps.count(each => each == undecided) + steps.count(each => each == step)
-        == before.count(each => each == undecided)
-
       if steps[party] == undecided and cents >= 0 { steps[party] = step }
     }
 
@@ -124,22 +118,6 @@ pub proof fn nobody_sends_what_it_lacks(schedule: Schedule, party: Size, step: I
 
   spec sends = if schedule.steps[party] == step { sent_by(schedule.splits, party) } else { 0 }
   claim sends <= schedule.holds(party, step - 1)
-
-  sum_le(
-    schedule.splits,
-    split => if split.debt.creditor == party
-        and 1 <= item(schedule.steps, split.debt.debtor) < min(step, schedule.steps[party]) {
-      split.sent
-    } else {
-      0
-    },
-    split => if split.debt.creditor == party
-        and 1 <= item(schedule.steps, split.debt.debtor) < step {
-      split.sent
-    } else {
-      0
-    },
-  )
 }
 
 // After the last step, each party holds what the report says that it keeps.

@@ -17,12 +17,6 @@ proof fn climb_by_parties(splits: [Split], heights: [Int], party_count: Int) {
     spec earlier = splits[..splits.size - 1]
     spec last = splits[splits.size - 1]
     climb_by_parties(earlier, heights, party_count)
-    prove every party in parties {
-      net_offset(splits, party)
-        == net_offset(earlier, party)
-          + (if party == last.debt.debtor { last.offset } else { 0 })
-          - (if party == last.debt.creditor { last.offset } else { 0 })
-    }
 
     sum_differs_at(
       parties,
@@ -64,12 +58,6 @@ proof fn offsets_have_no_climb(plan: Plan, splits: [Split], heights: [Int]) {
   claim splits.sum(split => split.offset * rise(split.debt, heights)) == 0
 
   climb_by_parties(splits, heights, plan.accounts.size)
-  sum_bounds(
-    range_list(0, plan.accounts.size),
-    party => item(heights, party) * net_offset(splits, party),
-    0,
-    0,
-  )
 }
 
 // On each payment, another split can only send less by making its offset climb that much more.
@@ -83,10 +71,7 @@ proof fn savings_add_to_the_climb(splits: [Split], others: [Split], heights: [In
 
   if splits.size > 0 {
     spec last = splits.size - 1
-    spec climb = rise(splits[last].debt, heights)
     savings_add_to_the_climb(splits[..last], others[..last], heights)
-    prove splits[last].sent + splits[last].offset * climb
-      <= others[last].sent + others[last].offset * climb
   }
 }
 

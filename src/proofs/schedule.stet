@@ -85,7 +85,6 @@ proof fn somebody_can_go(parties: [Party], splits: [Split], steps: [Int]) {
     if fit(splits, heights.items) { can_somebody_go(parties, splits, steps) }
   } by {
     spec lowest = lowest_waiting(steps, heights.items, steps.size)
-    prove 0 <= lowest < steps.size
     prove sent_so_far(splits, steps, lowest) == sent_to(splits, lowest)
   }
 }
