@@ -37,5 +37,5 @@ None.
 - If several splits send the least, the one that's chosen depends only on the payments and on how the parties' names sort.
 - A party makes all of its transfers in one step: the first at which its cash, and what it was sent in earlier steps, cover them all.
 - A party's copy has the figures and step numbers of the whole report, so it may skip steps.
-- The NAME after `--for` is matched as names in the file are, but a `#` in it never begins a comment, so `Suite # B` doesn't get Suite's copy. It may begin with a dash.
+- The NAME after `--for` is matched as names in the file are, but a `#` in it never begins a comment, so `Suite # B` doesn't get Suite's copy. It may begin with a dash. If `--for` is given twice, the last one counts.
 - `--exact` beside `--for` is refused before the file is read. A mistake in the file is reported before a NAME that matches no party.

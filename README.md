@@ -7,7 +7,7 @@
     stet build
     tmp/main examples/wedding.txt
 
-Give it `-` in place of the file to read standard input. With `--exact`, it also prints the exact fraction that each short party pays. The file looks like this:
+Give it `-` in place of the file to read standard input. With `--exact`, it also prints the exact fraction that each short party pays. `--transfers` and `--for NAME`, which are explained below, say what to send and when. The file looks like this:
 
     # The cash that each party can contribute
     Planner has 4,000
@@ -65,13 +65,47 @@ For the file above, it prints:
       Caterer  7,500.00      79.08%  1,568.73      2  Planner
       Bakery   3,500.00      84.79%    532.07      3  Caterer
 
-- **Net** is what a party receives less what it pays. Payments in a circle may each be waiting for another, so to settle all at once, have those with a negative net pay it into one pot, and the others take theirs out.
+- **Net** is what a party receives less what it pays. Payments in a circle may each be waiting for another, so to settle all at once, have those with a negative net pay it into one pot, and the others take theirs out. To do without a pot, use `--transfers`.
 - **Own gap** is what a party would still lack if everyone paid it in full.
 - **Round** is when a party fell short. Round 1 has those who are short on their own, round 2 those whom they drag down, and so on.
 
-It exits with 0 if it printed a settlement or the help, 1 for a mistake in the file, 2 for a wrong command line or a file that can't be read, and 3 if the report or the help couldn't be written, as on a full disk or a closed pipe.
+### What to send, and when
 
-It's for one event, with up to about 200 parties. Larger files may be slow, and aren't refused. A hundred parties who all owe each other take under a second, and two hundred about 8 seconds. The time grows steeply with the number of short parties, even if there are few debts. With three random debts each, two hundred parties take a second, four hundred about 20 seconds, and a thousand hadn't finished after 100. A thousand short parties who each owe only the same creditor take about 13 seconds.
+`--transfers` adds two tables at the end of the report, and changes no figure above them:
+
+    Offsets (these count as paid, and no money moves)
+      From     To           Paid    Offset      Sent
+      Bakery   Planner    508.79    508.79      0.00
+      Caterer  Bakery   2,767.93    508.79  2,259.14
+      Caterer  Venue    3,163.34  3,000.00    163.34
+      Planner  Caterer  4,431.27  3,508.79    922.48
+      Venue    Planner  3,000.00  3,000.00      0.00
+
+    Transfers (finish each step before the next)
+      Step  From     To         Amount
+         1  Planner  Caterer    922.48
+         1  Planner  Florist    615.70
+         1  Planner  Venue    2,461.82
+         2  Caterer  Bakery   2,259.14
+         2  Caterer  Venue      163.34
+         3  Bakery   Florist  2,459.14
+
+- **Offsets.** Each payment is split into a part that's offset and a part that's sent. An offset counts as paid, though no money moves. Every party's offsets on what it pays add up to those on what it receives, so money that would only go round a circle stays where it is. The split is one that sends the least money in all, and nobody sends money to a party that it doesn't owe.
+- **Steps.** A party makes all of its transfers in one step: the first at which its cash, and what it was sent in earlier steps, cover them all.
+
+### A party's copy
+
+    tmp/main --for "Bakery" examples/wedding.txt
+
+This prints a copy to send to one party, in place of the report. Under the line `Settlement for Bakery`, it has Payments, Parties, Offsets and Transfers, each with only the rows that have that party under From, To or Party. The figures and step numbers are those of the whole report, so two parties' copies agree. It shows nobody else's cash, though a party may be able to guess at it from what it's paid.
+
+The name is matched as names in the file are. `--transfers` beside `--for` changes nothing, and `--exact` beside it is refused.
+
+### Exit codes and size
+
+It exits with 0 if it printed a settlement or the help, 1 for a mistake in the file, 2 for a wrong command line, a file that can't be read or a `--for` that names no party, and 3 if the report or the help couldn't be written, as on a full disk or a closed pipe.
+
+It's for one event, with up to about 200 parties. Larger files may be slow, and aren't refused. A hundred parties who all owe each other take under a second, and two hundred about 8 seconds. `--transfers` or `--for` adds a fraction of a second to that. The time grows steeply with the number of short parties, even if there are few debts. With three random debts each, two hundred parties take a second, four hundred about 20 seconds, and a thousand hadn't finished after 100. A thousand short parties who each owe only the same creditor take about 13 seconds.
 
 ## What's proved, checked and tested
 
@@ -94,7 +128,15 @@ The proofs take Stet's libraries at their word, and suppose that there's enough 
 - Still nobody pays more than they owe or more than they have and receive, anyone who can pay in full does so, a short party keeps nothing, and no money is made or lost.
 - Settling through one pot works. Nobody pays in more than their cash, and the pot ends empty.
 
-**The report** (src/report.stet, src/main.stet). The summary line and every cell of the four main tables have the right text, under the right column. Each debt and each party has one row, and each short party has one in the table for its class. A run that settles a file and exits with 0 has printed just the report, made from the book that it read. Once a file with parties has been read, a run that doesn't crash exits with 0 or 3. After a mistake in a line, nothing is printed on standard output. A run that doesn't crash, even one with `--help`, exits with 3 if its write to standard output fails, and with 0 only if that succeeded.
+**The offsets and transfers** (src/offsets.stet, src/schedule.stet).
+
+- Each payment's offset and sent parts add up to it, and neither is negative. Every party's offsets on what it pays add up to those on what it receives. No other such split sends less money in all.
+- Every party has a step, which is the first at which its cash and what it was sent earlier cover all its transfers.
+- Made step by step, the transfers never ask anyone to send money that it doesn't yet hold, and leave every party with exactly what it keeps.
+
+**A party's copy** (src/report.stet, src/sheet.stet). Its Parties table has that party's row and no other. Its other three tables have the whole report's rows for payments by or to that party, and none for a payment between two others. It's made from the book that was read, for the party whose name matches `--for`. If none does, the run exits with 2 and prints nothing on standard output.
+
+**The report** (src/report.stet, src/main.stet). The summary line and every cell of the four main tables, Offsets and Transfers have the right text, under the right column. Each debt and each party has one row, and each short party has one in the table for its class. Offsets has a row for each payment with an offset, and Transfers one for each of which something is sent, by step. A run that settles a file and exits with 0 has printed just the report or the copy that was asked for, made from the book that it read. Once a file with parties has been read, a run that doesn't crash exits with 0 or 3, unless `--for` names none of them. After a mistake in a line, nothing is printed on standard output. A run that doesn't crash, even one with `--help`, exits with 3 if its write to standard output fails, and with 0 only if that succeeded.
 
 ### Checked on every run
 
@@ -103,8 +145,9 @@ Before anything is printed, it's checked once more that each party pays in full 
 ### Only tested
 
 - That a correct file is accepted as a whole and read without a crash, that a mistake is given the right line and message, and that the order of the lines changes nothing.
-- Where a line ends, which characters are spaces, invisible or unusual line breaks, and which names are the same party, so also that the kind of apostrophe, quote or dash changes nothing. The proofs use the same definitions as the code.
+- Where a line ends, which characters are spaces, invisible or unusual line breaks, and which names are the same party, in the file or after `--for`, so also that the kind of apostrophe, quote or dash changes nothing. The proofs use the same definitions as the code.
 - That the rounding finishes without a crash. It starts from a library's minimum-cost flow, which isn't proved not to panic, and its search for less error isn't proved to end. Nor are its sums all proved not to overflow.
+- That the search for the offsets ends, and that no sum or index in it or in finding the steps is out of range. Also that the transfers within a step are in the order of Payments, and that a copy keeps its rows in order and repeats none.
 - The titles and headings, lining the cells up and putting the tables together, the fractions of `--exact`, the command line and its help, and getting the file's bytes.
 
-The tests compare small books with a slow model, which tries every set of short parties and every way to round, and read each cell back from the report. test/large.py solves large books again with Python's fractions, round by round. It checks every cell, that the settlement pays the most, and that the rounding has the least error.
+The tests compare small books with a slow model, which tries every set of short parties, every way to round and every circle that could send less, and read each cell back from the report. test/large.py solves large books again with Python's fractions, round by round. It checks every cell, that the settlement pays the most, and that the rounding has the least error. It also makes the transfers step by step and checks that no less could be sent, for up to 200 parties who all owe each other.

@@ -2,7 +2,7 @@
 // moves. That's a minimum-cost flow. The library's has 32-bit capacities, which are too small.
 import ./book { Cents, Debt }
 import ./numbers { Numbers, item }
-import ./plan { Payment, Plan, paid_by, paid_to }
+import ./plan { Payment, Plan }
 
 part proofs/offsets
 
@@ -53,8 +53,8 @@ pub spec fn fit(splits: [Split], heights: [Int]) -> Bool {
 // Returns a split for each payment.
 //
 // It begins with everything offset, and passes money on from the parties that have yet to send some
-// to those that are waiting for it. Money is only ever sent one height up, which is the shortest
-// way. When none can get through, the parties that are cut off from it are raised.
+// to those that are waiting for it. It only uses payments that go one height up, which keeps the
+// heights fitting. When no money can get through, the parties that are cut off from it are raised.
 pub fn split_payments(plan: Plan) -> List<Split> {
   claim are_splits_of(plan, result) and send_the_least(plan, result)
   claim any heights: Numbers { fit(result, heights.items) }
