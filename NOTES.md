@@ -1,7 +1,7 @@
 # Notes
 
 ## Open questions
-None.
+- **May a copy name the other parties who underpaid a debtor?** The ticket "Say in a party's copy why it's paid less" asks for the names under the report's Underpaid by. But in examples/eleven.txt, `Caterer  76.82%  underpaid by Planner` would tell the Baker that Planner owes Caterer and doesn't pay in full. Rule 16 forbids that, and the ticket doesn't lift it. So the Baker's copy says `underpaid by others`, and only the party whose copy it is gets named. If the names are wanted, rule 16 needs an exception for them.
 
 ## What must always hold
 1. Nobody pays more than they owe.
@@ -20,6 +20,8 @@ None.
 14. No other split sends less money in all.
 15. Made step by step, the transfers never ask anyone to send money that it doesn't yet hold, and leave every party with exactly what it Keeps.
 16. A party's copy shows nobody else's cash, and no debt, payment or transfer between two other parties.
+17. Every debtor that leaves part of a party's claim unpaid has exactly one row under Short parties that owe you in that party's copy.
+18. A copy gives a debtor the same share as the report, and calls it short on its own only if the report does.
 
 ## Other rules
 - Names that differ only in case, or in how much space is between their words, are the same party, which is shown as its `has` line spells it. A name can't include the lower-case words `has` or `owes`.
@@ -37,5 +39,6 @@ None.
 - If several splits send the least, the one that's chosen depends only on the payments and on how the parties' names sort.
 - A party makes all of its transfers in one step: the first at which its cash, and what it was sent in earlier steps, cover them all.
 - A party's copy has the figures and step numbers of the whole report, so it may skip steps.
+- A copy's Reason names nobody but the party whose copy it is. Anyone else who underpaid the debtor is called `others`, whether that's one party or several, and even if the copy names them elsewhere. So a debtor that's dragged down is `underpaid by NAME`, `underpaid by NAME and others` or `underpaid by others`.
 - The NAME after `--for` is matched as names in the file are, but a `#` in it never begins a comment, so `Suite # B` doesn't get Suite's copy. It may begin with a dash. If `--for` is given twice, the last one counts.
 - `--exact` beside `--for` is refused before the file is read. A mistake in the file is reported before a NAME that matches no party.
