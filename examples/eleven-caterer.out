@@ -26,3 +26,7 @@ Transfers (finish each step before the next)
      3  Caterer  Baker         691.41
      3  Caterer  Rentals     2,319.28
      3  Caterer  Wait staff  1,843.76
+
+Short parties that owe you
+  Party    Share paid  Reason
+  Planner      60.72%  short on its own

@@ -460,6 +460,60 @@ test "--for prints one party's copy, and --transfers beside it changes nothing" 
   })
 }
 
+test "a copy doesn't say which other party underpaid a debtor" with scenarios {
+  ending = """
+
+    Short parties that owe you
+      Party    Share paid  Reason
+      Caterer      76.82%  underpaid by others
+
+    """
+  with_tool(() => {
+    output = run_command("--for Baker -", input: eleven).stdout
+    expect output.ends_with(ending) and not output.contains("Planner")
+  })
+}
+
+test "a copy names its own party among those who underpaid a debtor, and nobody else"
+    with scenarios {
+  // Ann underpays Bo, Cy and Ed. Di, whom Ann's copy names anyway, underpays Bo and Flo. Zed
+  // underpays Flo, and owes Cy nothing.
+  input = """
+    Ann has 0
+    Bo has 0
+    Cy has 0
+    Di has 30
+    Ed has 0
+    Flo has 0
+    Zed has 0
+    Ann owes Bo 100
+    Ann owes Cy 100
+    Ann owes Ed 100
+    Bo owes Ann 150
+    Cy owes Ann 100
+    Di owes Ann 100
+    Di owes Bo 100
+    Di owes Flo 100
+    Flo owes Ann 200
+    Zed owes Cy 0
+    Zed owes Flo 100
+    """
+  ending = """
+
+    Short parties that owe you
+      Party  Share paid  Reason
+      Bo         26.66%  underpaid by Ann and others
+      Cy         30.00%  underpaid by Ann
+      Di         10.00%  short on its own
+      Flo         5.00%  underpaid by others
+
+    """
+  with_tool(() => {
+    output = run_command("--for Ann -", input: input).stdout
+    expect output.ends_with(ending) and not output.contains("Zed")
+  })
+}
+
 test "--for matches a name as the file does" with scenarios {
   input = """
     Planner has 3,000
@@ -490,6 +544,9 @@ test "--for matches a name as the file does" with scenarios {
          2  Planner          Maria's Flowers  4,000.00
          3  Maria's Flowers  Grower           2,000.00
 
+    Short parties that owe you
+      None.
+
     """
   name = each("MARIA’S  flowers", " maria's\u{a0}\u{200b}\tFlo\u{ad}wers ")
   with_tool(() => {
@@ -504,7 +561,7 @@ test "a name that looks like a figure, a step or an option gets only its own row
     input = "Ann has 5\nBo has 0\nAnn owes Bo 5\n{name} has 0\n"
     output = run_command("--for {name} -", input: input).stdout
     expect output.starts_with("Settlement for {name}\n")
-    expect output.count("None.") == 3 and not output.contains("Ann") and not output.contains("Bo")
+    expect output.count("None.") == 4 and not output.contains("Ann") and not output.contains("Bo")
   })
 }
 

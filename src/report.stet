@@ -58,7 +58,7 @@ fn sheets_of_copy(schedule: Schedule, party: Size) -> List<Sheet> {
   spec with_offsets = schedule.splits.filter(split => split.offset > 0).map(split => split.debt)
   spec with_transfers = sent_by_step(schedule).map(split => split.debt)
   proved require plan.exact.book.has_a_name_of_its_own(party)
-  claim result.size == 4
+  claim result.size == 5
 
   // It shows nobody else's cash.
   claim result[1].columns == parties(plan).columns
@@ -80,6 +80,7 @@ fn sheets_of_copy(schedule: Schedule, party: Size) -> List<Sheet> {
     parties(schedule.plan).about(own_name),
     offset_payments(schedule).about(own_name),
     transfers(schedule).about(own_name),
+    short_parties_that_owe(schedule.plan, party),
   ]
 }
 
@@ -294,6 +295,30 @@ fn transfers(schedule: Schedule) -> Sheet {
   Sheet { title, columns: [:step, :from, :to, :amount], rows }
 }
 
+fn short_parties_that_owe(plan: Plan, creditor: Size) -> Sheet {
+  rows = underpayers(plan.exact, creditor).map(debtor => {
+    row: List<Text> = [
+      name(plan, debtor),
+      percent_paid(plan.exact, debtor),
+      reason(plan, debtor, creditor),
+    ]
+    row
+  })
+
+  Sheet { title: "Short parties that owe you", columns: [:party, :share, :reason], rows }
+}
+
+// Why a debtor is short, as it's told in `reader`'s copy. To name anyone else who underpaid the
+// debtor would show a debt between two other parties.
+fn reason(plan: Plan, debtor: Size, reader: Size) -> Text {
+  if plan.exact.standing(debtor) == :short_on_its_own { return "short on its own" }
+
+  debts = underpaid_debts(plan.exact, debtor)
+  if debts.all(debt => debt.debtor != reader) { return "underpaid by others" }
+  if debts.all(debt => debt.debtor == reader) { return "underpaid by {name(plan, reader)}" }
+  "underpaid by {name(plan, reader)} and others"
+}
+
 fn sent_by_step(schedule: Schedule) -> List<Split> {
   claim is_permutation(result, schedule.splits.filter(split => split.sent > 0))
   claim every at in 1..result.size {
@@ -371,9 +396,25 @@ fn short_debtors(plan: Plan, creditor: Size) -> List<Text> {
       )
       .map(debt => book.parties[debt.debtor].name)
 
+  underpaid_debts(plan.exact, creditor).map(debt => name(plan, debt.debtor))
+}
+
+fn underpayers(exact: Settlement, creditor: Size) -> List<Int> {
+  debts = underpaid_debts(exact, creditor)
+  everyone = List.filled_by(exact.book.parties.size, party => party)
+  everyone.filter(party => debts.any(debt => debt.debtor == party))
+}
+
+fn underpaid_debts(exact: Settlement, creditor: Size) -> List<Debt> {
+  spec book = exact.book
+  spec shares = exact.shares
+  claim result == book.debts.filter(
+    debt => debt.creditor == creditor and shares.paid_on(debt) < debt.amount * shares.scale()
+  )
+
   prove every debt in book.debts {
     (shares.paid_on(debt) < debt.amount * shares.scale())
-      == (debt.amount > 0 and plan.exact.standing(debt.debtor) != :pays_in_full)
+      == (debt.amount > 0 and exact.standing(debt.debtor) != :pays_in_full)
   }
 
   proof filter_same(
@@ -381,13 +422,9 @@ fn short_debtors(plan: Plan, creditor: Size) -> List<Text> {
     debt => debt.creditor == creditor and shares.paid_on(debt) < debt.amount * shares.scale(),
     debt => debt.creditor == creditor
       and debt.amount > 0
-      and plan.exact.standing(debt.debtor) != :pays_in_full,
+      and exact.standing(debt.debtor) != :pays_in_full,
   )
-  debts = plan.exact.book.debts.filter(debt => {
-    debt.creditor == creditor
-      and debt.amount > 0
-      and plan.exact.standing(debt.debtor) != :pays_in_full
+  exact.book.debts.filter(debt => {
+    debt.creditor == creditor and debt.amount > 0 and exact.standing(debt.debtor) != :pays_in_full
   })
-
-  debts.map(debt => name(plan, debt.debtor))
 }

@@ -118,9 +118,31 @@ fn expect_same_as_model(book: Book) {
 
   for party in 0..party_count {
     heading: List<List<Text>> = [["Settlement for P{party}"]]
-    expect read_back(render_copy(arranged, party))
-      == heading + (expected[1..3] + added).map(lines => rows_naming("P{party}", lines))
+    own_rows = (expected[1..3] + added).map(lines => rows_naming("P{party}", lines))
+    reasons = [reasons_for("P{party}", underpaid_by[party], expected[3], expected[4])]
+    expect read_back(render_copy(arranged, party)) == heading + own_rows + reasons
   }
+}
+
+// Reads each short debtor's share and reason off the report's two tables of short parties.
+fn reasons_for(party: Str, debtors: [Text], alone: [Text], dragged: [Text]) -> List<Text> {
+  var rows = List<List<Text>>()
+  for line in (alone[2..] + dragged[2..]).sorted() {
+    cells = line.split('|').map(cell => Text(cell))
+    if not debtors.has(cells[0]) { continue }
+    if alone.has(line) {
+      rows.push([cells[0], cells[2], "short on its own"])
+      continue
+    }
+
+    names = cells[5].split_text(", ").map(each => Text(each))
+    var blamed = List<Text>()
+    if names.has(party) { blamed.push(party) }
+    if names.any(each => each != party) { blamed.push("others") }
+    rows.push([cells[0], cells[2], "underpaid by {blamed.join(" and ")}"])
+  }
+
+  table_of("Short parties that owe you", "Party|Share paid|Reason", rows)
 }
 
 fn rows_naming(party: Str, lines: [Text]) -> List<Text> {

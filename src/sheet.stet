@@ -23,6 +23,7 @@ pub table Column | heading: Str             | align: unicode.Align {
   sent           | "Sent"                   | :right
   step           | "Step"                   | :right
   amount         | "Amount"                 | :right
+  reason         | "Reason"                 | :left
 }
 
 pub data Sheet { title: Text, columns: List<Column>, rows: List<List<Text>> }

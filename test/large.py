@@ -159,8 +159,15 @@ def check_only_transfers(cash, debts):
     check_transfers(cash, payments, parties, offsets, transfers)
 
 
-def check_copy(cash, debts, party, tables):
+def check_copy(cash, debts, party, tables, on_their_own, dragged_down):
     own_rows = [[row for row in table if party in row] for table in tables]
+    reasons = [[debtor, share, "short on its own"] for debtor, _, share, *_ in on_their_own]
+    for debtor, _, share, *_, underpaid_by in dragged_down:
+        names = underpaid_by.split(", ")
+        blamed = [party] * (party in names) + ["others"] * (names != [party])
+        reasons.append([debtor, share, f"underpaid by {' and '.join(blamed)}"])
+
+    own_rows.append(sorted(row for row in reasons if debts.get((row[0], party), 0) > 0))
     assert settle(cash, debts, "--for", party) == (f"Settlement for {party}", *own_rows)
 
 
@@ -169,7 +176,8 @@ def check(cash, debts):
     payments, parties, on_their_own, dragged_down, fractions, offsets, transfers = tables
     assert settle(cash, debts, "--exact") == (summary, *tables[:5])
     check_transfers(cash, payments, parties, offsets, transfers)
-    check_copy(cash, debts, parties[1][0], [payments, parties, offsets, transfers])
+    copied = [payments, parties, offsets, transfers]
+    check_copy(cash, debts, parties[1][0], copied, on_their_own, dragged_down)
 
     shares, rounds = play_rounds(cash, debts)
     short = sorted(rounds)
