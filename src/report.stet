@@ -4,7 +4,7 @@ import ./book { Book, Debt }
 import ./clearing { Shares }
 import ./money { show, shown }
 import ./offsets { Split }
-import ./plan { Plan, paid_by, paid_to, totals_fit }
+import ./plan { Plan, each_payment_is_fair, paid_by, paid_to, totals_fit }
 import ./schedule { Schedule }
 import ./settlement { Settlement, Standing }
 import ./sheet { Sheet, is_about }
@@ -70,6 +70,9 @@ fn sheets_of_copy(schedule: Schedule, party: Size) -> List<Sheet> {
   claim has_own_rows(result[0], payments(plan), plan.exact.book.debts, party)
   claim has_own_rows(result[2], offset_payments(schedule), with_offsets, party)
   claim has_own_rows(result[3], transfers(schedule), with_transfers, party)
+
+  // The last table names only the party and its own debtors.
+  claim result[4] == short_parties_that_owe(plan, party)
 
   own_name = name(schedule.plan, party)
   proof the_name_finds_its_rows(payments(plan), plan.exact.book.debts, own_name, party)
@@ -296,6 +299,24 @@ fn transfers(schedule: Schedule) -> Sheet {
 }
 
 fn short_parties_that_owe(plan: Plan, creditor: Size) -> Sheet {
+  spec listed = underpayers(plan.exact, creditor)
+  claim result.columns == [:party, :share, :reason] and result.rows.size == listed.size
+  claim every row, debtor in listed {
+    result.rows[row].size == 3
+      and result.cell(row, :party) == plan.exact.book.parties[debtor].name
+      and result.cell(row, :share) == as_percent(plan.exact.shares, debtor)
+      and result.cell(row, :reason) == reason(plan, debtor, creditor)
+  }
+
+  // Nobody whom the copy's Payments shows as leaving a cent of the claim unpaid is left out.
+  claim every at, payment in plan.payments {
+    if payment.debt.creditor == creditor and payment.paid < payment.debt.amount {
+      listed.has(payment.debt.debtor)
+    }
+  } by {
+    each_payment_is_fair(plan, at)
+  }
+
   rows = underpayers(plan.exact, creditor).map(debtor => {
     row: List<Text> = [
       name(plan, debtor),
@@ -308,12 +329,68 @@ fn short_parties_that_owe(plan: Plan, creditor: Size) -> Sheet {
   Sheet { title: "Short parties that owe you", columns: [:party, :share, :reason], rows }
 }
 
+spec fn underpays(exact: Settlement, debtor: Int, creditor: Int) -> Bool {
+  any debt in exact.book.debts {
+    debt.debtor == debtor
+      and debt.creditor == creditor
+      and exact.shares.paid_on(debt) < debt.amount * exact.shares.scale()
+  }
+}
+
+proof fn somebody_underpays(exact: Settlement, party: Int) {
+  spec book = exact.book
+  spec shares = exact.shares
+
+  require shares.paid_to(book.debts, party) < book.is_owed(party) * shares.scale()
+
+  claim any debt in book.debts {
+    debt.creditor == party and shares.paid_on(debt) < debt.amount * shares.scale()
+  }
+
+  sum_scaled(
+    book.debts,
+    shares.scale(),
+    debt => if debt.creditor == party { debt.amount } else { 0 },
+    debt => if debt.creditor == party { debt.amount * shares.scale() } else { 0 },
+  )
+}
+
 // Why a debtor is short, as it's told in `reader`'s copy. To name anyone else who underpaid the
 // debtor would show a debt between two other parties.
 fn reason(plan: Plan, debtor: Size, reader: Size) -> Text {
+  spec exact = plan.exact
+  spec by_reader = underpays(exact, reader, debtor)
+  spec by_others = any other in 0..exact.book.parties.size {
+    other != reader and underpays(exact, other, debtor)
+  }
+
+  proved require debtor < exact.book.parties.size and reader < exact.book.parties.size
+  proved require exact.standing(debtor) != :pays_in_full
+  claim if exact.standing(debtor) is :short_on_its_own {
+    result == "short on its own"
+  } else if by_reader and by_others {
+    result == "underpaid by ".bytes + exact.book.parties[reader].name.bytes + " and others".bytes
+  } else if by_reader {
+    result == "underpaid by ".bytes + exact.book.parties[reader].name.bytes
+  } else {
+    by_others and result == "underpaid by others"
+  }
+
+  // Nobody is called short on its own who could pay if it were paid all that it's owed.
+  claim if result == "short on its own" {
+    exact.book.cash(debtor) + exact.book.is_owed(debtor) < exact.book.owes(debtor)
+  }
+
   if plan.exact.standing(debtor) == :short_on_its_own { return "short on its own" }
 
+  proof somebody_underpays(exact, debtor)
   debts = underpaid_debts(plan.exact, debtor)
+  prove not debts.is_empty()
+  prove every debt in debts {
+    debt.debtor < exact.book.parties.size and underpays(exact, debt.debtor, debtor)
+  }
+
+  prove underpays(exact, debts[0].debtor, debtor)
   if debts.all(debt => debt.debtor != reader) { return "underpaid by others" }
   if debts.all(debt => debt.debtor == reader) { return "underpaid by {name(plan, reader)}" }
   "underpaid by {name(plan, reader)} and others"
@@ -400,6 +477,17 @@ fn short_debtors(plan: Plan, creditor: Size) -> List<Text> {
 }
 
 fn underpayers(exact: Settlement, creditor: Size) -> List<Int> {
+  claim every party in result { 0 <= party < exact.book.parties.size }
+  claim every party in 0..exact.book.parties.size {
+    result.has(party)
+      == (exact.standing(party) != :pays_in_full and any debt in exact.book.debts {
+        debt.debtor == party and debt.creditor == creditor and debt.amount > 0
+      })
+  }
+
+  // Nobody is listed twice.
+  claim every at in 1..result.size { result[at - 1] < result[at] }
+
   debts = underpaid_debts(exact, creditor)
   everyone = List.filled_by(exact.book.parties.size, party => party)
   everyone.filter(party => debts.any(debt => debt.debtor == party))
