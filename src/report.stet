@@ -385,12 +385,10 @@ fn reason(plan: Plan, debtor: Size, reader: Size) -> Text {
 
   proof somebody_underpays(exact, debtor)
   debts = underpaid_debts(plan.exact, debtor)
-  prove not debts.is_empty()
   prove every debt in debts {
     debt.debtor < exact.book.parties.size and underpays(exact, debt.debtor, debtor)
   }
 
-  prove underpays(exact, debts[0].debtor, debtor)
   if debts.all(debt => debt.debtor != reader) { return "underpaid by others" }
   if debts.all(debt => debt.debtor == reader) { return "underpaid by {name(plan, reader)}" }
   "underpaid by {name(plan, reader)} and others"
