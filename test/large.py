@@ -153,12 +153,6 @@ def check_transfers(cash, payments, parties, offsets, transfers):
     assert purses == {row[0]: read(row[5]) for row in parties}
 
 
-def check_only_transfers(cash, debts):
-    """This is for a book that's too large to solve again in Python."""
-    _, payments, parties, _, _, offsets, transfers = settle(cash, debts, "--transfers")
-    check_transfers(cash, payments, parties, offsets, transfers)
-
-
 def check_copy(cash, debts, party, tables, on_their_own, dragged_down):
     own_rows = [[row for row in table if party in row] for table in tables]
     reasons = [[debtor, share, "short on its own"] for debtor, _, share, *_ in on_their_own]
@@ -169,6 +163,15 @@ def check_copy(cash, debts, party, tables, on_their_own, dragged_down):
 
     own_rows.append(sorted(row for row in reasons if debts.get((row[0], party), 0) > 0))
     assert settle(cash, debts, "--for", party) == (f"Settlement for {party}", *own_rows)
+
+
+def check_transfers_and_copy(cash, debts):
+    """This is for a book that's too large to solve again in Python."""
+    _, *tables = settle(cash, debts, "--transfers")
+    payments, parties, on_their_own, dragged_down, offsets, transfers = tables
+    check_transfers(cash, payments, parties, offsets, transfers)
+    copied = [payments, parties, offsets, transfers]
+    check_copy(cash, debts, parties[1][0], copied, on_their_own, dragged_down)
 
 
 def check(cash, debts):
@@ -273,5 +276,5 @@ check(*tangle(20, 2**63 // 400))  # The total is about half of the most that's a
 check(*ring(500))
 check(*cashless_circles(8, 12))
 check(*near_ties(30))
-check_only_transfers(*tangle(200, 5_000_000))
-check_only_transfers(*ladder(200))
+check_transfers_and_copy(*tangle(200, 5_000_000))
+check_transfers_and_copy(*ladder(200))
