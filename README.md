@@ -99,7 +99,19 @@ For the file above, it prints:
 
 This prints a copy to send to one party, in place of the report. Under the line `Settlement for Bakery`, it has Payments, Parties, Offsets and Transfers, each with only the rows that have that party under From, To or Party. The figures and step numbers are those of the whole report, so two parties' copies agree. It shows nobody else's cash, though a party may be able to guess at it from what it's paid.
 
-The name is matched as names in the file are. `--transfers` beside `--for` changes nothing, and `--exact` beside it is refused.
+A last table says why the party is paid less than it's owed. The Florist's copy ends with:
+
+    Short parties that owe you
+      Party    Share paid  Reason
+      Bakery       84.79%  underpaid by others
+      Planner      49.23%  short on its own
+
+It has a row for each short party that owes it more than 0, in the order of Payments. That includes one that's short by less than a cent, even if its payment rounds up to the whole claim.
+
+- **Share paid** is the figure that the whole report gives for that debtor.
+- **Reason** is `short on its own`, or `underpaid by` for a debtor that's dragged down. A copy shows no debt between two other parties, so the only name that can follow is that of the party whose copy it is, and anyone else is `others`. The Florist's copy could say `underpaid by Florist`, `underpaid by Florist and others` or `underpaid by others`. The names are in the whole report, under Underpaid by.
+
+The name after `--for` is matched as names in the file are. `--transfers` beside `--for` changes nothing, and `--exact` beside it is refused.
 
 ### Exit codes and size
 
@@ -134,7 +146,11 @@ The proofs take Stet's libraries at their word, and suppose that there's enough 
 - Every party has a step, which is the first at which its cash and what it was sent earlier cover all its transfers.
 - Made step by step, the transfers never ask anyone to send money that it doesn't yet hold, and leave every party with exactly what it keeps.
 
-**A party's copy** (src/report.stet, src/sheet.stet). Its Parties table has that party's row and no other. Its other three tables have the whole report's rows for payments by or to that party, and none for a payment between two others. It's made from the book that was read, for the party whose name matches `--for`. If none does, the run exits with 2 and prints nothing on standard output.
+**A party's copy** (src/report.stet, src/sheet.stet). Its Parties table has that party's row and no other. Its Payments, Offsets and Transfers have the whole report's rows for payments by or to that party, and none for a payment between two others. It's made from the book that was read, for the party whose name matches `--for`. If none does, the run exits with 2 and prints nothing on standard output. Under Short parties that owe you:
+
+- There's exactly one row for each short party that owes it more than 0, in the order of the report's Parties, and no other row. So no debtor that leaves a cent of its claim unpaid is left out.
+- A row has the debtor's name and the report's share for it, and says `short on its own` exactly when the report does.
+- Any other reason names the copy's party exactly when that party underpaid the debtor, says `others` exactly when someone else did, and names nobody else.
 
 **The report** (src/report.stet, src/main.stet). The summary line and every cell of the four main tables, Offsets and Transfers have the right text, under the right column. Each debt and each party has one row, and each short party has one in the table for its class. Offsets has a row for each payment with an offset, and Transfers one for each of which something is sent, by step. A run that settles a file and exits with 0 has printed just the report or the copy that was asked for, made from the book that it read. Once a file with parties has been read, a run that doesn't crash exits with 0 or 3, unless `--for` names none of them. After a mistake in a line, nothing is printed on standard output. A run that doesn't crash, even one with `--help`, exits with 3 if its write to standard output fails, and with 0 only if that succeeded.
 
@@ -147,7 +163,7 @@ Before anything is printed, it's checked once more that each party pays in full 
 - That a correct file is accepted as a whole and read without a crash, that a mistake is given the right line and message, and that the order of the lines changes nothing.
 - Where a line ends, which characters are spaces, invisible or unusual line breaks, and which names are the same party, in the file or after `--for`, so also that the kind of apostrophe, quote or dash changes nothing. The proofs use the same definitions as the code.
 - That the rounding finishes without a crash. It starts from a library's minimum-cost flow, which isn't proved not to panic, and its search for less error isn't proved to end. Nor are its sums all proved not to overflow.
-- That the search for the offsets ends, and that no sum or index in it or in finding the steps is out of range. Also that the transfers within a step are in the order of Payments, and that a copy keeps its rows in order and repeats none.
+- That the search for the offsets ends, and that no sum or index in it or in finding the steps is out of range. Also that the transfers within a step are in the order of Payments, and that a copy's first four tables keep their rows in order and repeat none.
 - The titles and headings, lining the cells up and putting the tables together, the fractions of `--exact`, the command line and its help, and getting the file's bytes.
 
-The tests compare small books with a slow model, which tries every set of short parties, every way to round and every circle that could send less, and read each cell back from the report. test/large.py solves large books again with Python's fractions, round by round. It checks every cell, that the settlement pays the most, and that the rounding has the least error. It also makes the transfers step by step and checks that no less could be sent, for up to 200 parties who all owe each other.
+The tests compare small books with a slow model, which tries every set of short parties, every way to round and every circle that could send less, and read each cell back from the report. test/large.py solves large books again with Python's fractions, round by round. It checks every cell, that the settlement pays the most, and that the rounding has the least error. It also makes the transfers step by step, checks that no less could be sent, and compares a party's copy with the report, for up to 200 parties who all owe each other.
