@@ -123,11 +123,20 @@ It's for one event, with up to about 200 parties. Larger files may be slow, and 
 
 ### Proved
 
-The proofs take Stet's libraries at their word, and suppose that there's enough memory and stack.
+The proofs take Stet's libraries at their word, and suppose that there's enough memory and stack. They have two other limits:
 
-**Reading** (src/statement.stet, src/money.stet, src/reader.stet). If a file is accepted, each of its lines is either blank but for a comment, or is counted once, with the names and the amount that it spells, and no name has `has` or `owes` in it. The book has exactly the cash of the `has` lines. Each debt is the total of the `owes` lines for its debtor and creditor, no such line is left out, and there's no debt without one. An amount is refused only if it's malformed or too large. A file is never accepted if a line's first word is a `#` and then anything but a digit, or if all of a line's words after `owes` are the name of one of its parties.
+- **They're about runs that finish.** The exact settlement is proved to be found without a crash. That a whole run ends without one is only tested.
+- **They cover the tables, and not how those are put together.** So a party's copy is proved to have the right rows in its tables, but it's only tested that nothing more gets into it, such as a table or a column of other parties' cash.
 
-**The exact settlement** (src/settlement.stet, src/clearing.stet). The solver finishes without a crash on every book, and in its answer:
+**Reading** (src/statement.stet, src/money.stet, src/reader.stet). If a file is accepted:
+
+- Every line that isn't blank or a comment is counted once, with the names and the amount that it spells. No name has the word `has` or `owes` in it.
+- Each party has exactly the cash of its `has` line. Each debt is the total of the `owes` lines for its debtor and creditor, and no debt is left out or made up.
+- No line begins with a word like `#Sponsor`, which is a `#` and then anything but a digit. No line has just a party's name after `owes`.
+
+A word is refused as an amount only if it's malformed or too large.
+
+**The exact settlement** (src/settlement.stet, src/clearing.stet). Before any rounding to cents:
 
 - Nobody pays more than they owe, or more than they have and receive. Anyone who can pay in full does so. A party that falls short pays all that it has and receives, and gives every creditor the same fraction of their claim.
 - No other settlement that's proportional and affordable has any party pay a larger fraction of its debts (src/greatest.stet).
@@ -136,8 +145,8 @@ The proofs take Stet's libraries at their word, and suppose that there's enough 
 
 **The payments in cents** (src/rounding.stet, src/plan.stet).
 
-- Each payment is less than a cent from the exact one, and so is what each party pays in all, its net and what it keeps. No other rounding that stays that close has less error in its payments, added up.
-- Still nobody pays more than they owe or more than they have and receive, anyone who can pay in full does so, a short party keeps nothing, and no money is made or lost.
+- Each payment is less than a cent from the exact one, and so is what each party pays in all, its net and what it keeps. Of all the roundings that stay that close, this one moves the payments least in total.
+- After rounding, nobody pays more than they owe, or more than they have and receive. Anyone who can pay in full does so, a short party keeps nothing, and no money is made or lost.
 - Settling through one pot works. Nobody pays in more than their cash, and the pot ends empty.
 
 **The offsets and transfers** (src/offsets.stet, src/schedule.stet).
@@ -146,13 +155,20 @@ The proofs take Stet's libraries at their word, and suppose that there's enough 
 - Every party has a step, which is the first at which its cash and what it was sent earlier cover all its transfers.
 - Made step by step, the transfers never ask anyone to send money that it doesn't yet hold, and leave every party with exactly what it keeps.
 
-**A party's copy** (src/report.stet, src/sheet.stet). Its Parties table has that party's row and no other. Its Payments, Offsets and Transfers have the whole report's rows for payments by or to that party, and none for a payment between two others. It's made from the book that was read, for the party whose name matches `--for`. If none does, the run exits with 2 and prints nothing on standard output. Under Short parties that owe you:
+**A party's copy** (src/report.stet, src/sheet.stet). Its Parties table has that party's row and no other. Its Payments, Offsets and Transfers have the whole report's rows for payments by or to that party, and none for a payment between two others. Under Short parties that owe you:
 
 - There's exactly one row for each short party that owes it more than 0, in the order of the report's Parties, and no other row. So no debtor that leaves a cent of its claim unpaid is left out.
 - A row has the debtor's name and the report's share for it, and says `short on its own` exactly when the report does.
-- Any other reason names the copy's party exactly when that party underpaid the debtor, says `others` exactly when someone else did, and names nobody else.
+- Any other reason names the copy's party exactly when that party underpaid the debtor, says `others` exactly when someone else did, and names nobody else. Underpaying by less than a cent counts, even if Payments shows 0.00 unpaid.
 
-**The report** (src/report.stet, src/main.stet). The summary line and every cell of the four main tables, Offsets and Transfers have the right text, under the right column. Each debt and each party has one row, and each short party has one in the table for its class. Offsets has a row for each payment with an offset, and Transfers one for each of which something is sent, by step. A run that settles a file and exits with 0 has printed just the report or the copy that was asked for, made from the book that it read. Once a file with parties has been read, a run that doesn't crash exits with 0 or 3, unless `--for` names none of them. After a mistake in a line, nothing is printed on standard output. A run that doesn't crash, even one with `--help`, exits with 3 if its write to standard output fails, and with 0 only if that succeeded.
+**The report** (src/report.stet). The summary line and every cell of the four main tables, Offsets and Transfers have the right text, under the right column. Each debt and each party has one row, and each short party has one in the table for its class. Offsets has a row for each payment with an offset. Transfers has a row for each payment that needs money sent, in order of step.
+
+**What's printed, and the exit code** (src/main.stet).
+
+- A run that settles a file and exits with 0 has printed just the report or the copy that was asked for, made from that file. A copy is for the party whose name matches `--for`.
+- If `--for` matches no party, the run exits with 2. After that, or a mistake in a line, nothing is printed on standard output.
+- Otherwise, once a file with parties in it is accepted, the run exits with 0 or 3.
+- Any run, even one with `--help`, exits with 3 if its write to standard output fails, and with 0 only if that succeeded.
 
 ### Checked on every run
 
@@ -164,6 +180,6 @@ Before anything is printed, it's checked once more that each party pays in full 
 - Where a line ends, which characters are spaces, invisible or unusual line breaks, and which names are the same party, in the file or after `--for`, so also that the kind of apostrophe, quote or dash changes nothing. The proofs use the same definitions as the code.
 - That the rounding finishes without a crash. It starts from a library's minimum-cost flow, which isn't proved not to panic, and its search for less error isn't proved to end. Nor are its sums all proved not to overflow.
 - That the search for the offsets ends, and that no sum or index in it or in finding the steps is out of range. Also that the transfers within a step are in the order of Payments, and that a copy's first four tables keep their rows in order and repeat none.
-- The titles and headings, lining the cells up and putting the tables together, the fractions of `--exact`, the command line and its help, and getting the file's bytes.
+- The titles and headings, lining the cells up, which tables and columns are printed, the fractions of `--exact`, the command line and its help, and getting the file's bytes.
 
-The tests compare small books with a slow model, which tries every set of short parties, every way to round and every circle that could send less, and read each cell back from the report. test/large.py solves large books again with Python's fractions, round by round. It checks every cell, that the settlement pays the most, and that the rounding has the least error. It also makes the transfers step by step, checks that no less could be sent, and compares a party's copy with the report, for up to 200 parties who all owe each other.
+The tests compare small events with a slow model, which tries every set of short parties, every way to round and every circle that could send less, and read each cell back from the report. test/large.py solves large ones again with Python's fractions, round by round. It checks every cell, that the settlement pays the most, and that the rounding has the least error. It also makes the transfers step by step, checks that no less could be sent, and compares a party's copy with the report, for up to 200 parties who all owe each other.
