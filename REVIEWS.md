@@ -32,3 +32,47 @@ These all follow README.md and NOTES.md, but could hurt a user. Each exits with 
 5. **A stray space drops a debt.** `# 1 Catering owes Band 400` is a comment, even if `#1 Catering` is a party. README.md gives this limit.
 6. **Look-alike letters split a party.** `Cake` with a Latin C and with a Cyrillic one are two parties if each has a `has` line, and the error message advises adding that line. README.md gives this limit.
 7. **A debt that's pasted twice is owed twice.** Two lines of `Ann owes Bo 100` show only as one debt of 200.00.
+
+## 2027-01-09, at 900e394
+
+One bug: some files of 200 parties take minutes. No wrong figure or panic was found. The code hasn't changed since the review above, so its bug and its list still stand.
+
+### What was tried
+This looked where the review above didn't, and didn't solve random files against a model again.
+
+- For time: about 40 files of 200 parties and 50 of 50 or 100, most with debts that are within a few cents of each other, at sizes from 33.33 to ten billion.
+- 12,000 copies of the examples with bytes added, dropped or repeated. Each gave either a settlement or a one-line message, and never both.
+- 2,000 pairs of unrelated events in one file, with many ties. The event that was compared kept every row that it had alone, down to its odd cents, offsets and steps.
+- Signals while it reads, solves and writes, typing at a terminal, a hangup, a reset connection, non-blocking pipes, a limit on the output's size and a small stack. None gave a settlement of part of a file, or exit code 0 with part of a report. While it waits for a slow reader it ignores Ctrl-C, SIGTERM and SIGHUP, and then prints the whole report.
+- About 25 odd command lines and file names, and 30 odd names and lines, in Greek, German, Vietnamese, Japanese, Hebrew and Arabic, and with emoji.
+
+### Bug: debts that differ by a cent can take minutes
+
+This prints a file in which 200 parties have no cash, and each owes every other 10,000.00 or 10,000.01:
+
+    import random
+    random.seed(1)
+    for a in range(200): print(f"P{a} has 0")
+    for a in range(200):
+        for b in range(200):
+            if a != b: print(f"P{a} owes P{b} 10,000.0{random.randrange(2)}")
+
+**Right answer:** a report in seconds. README.md says that two hundred parties who all owe each other take about 8 seconds, and the ticket "Tell each party what to send, and when" asks for "seconds, not minutes". With random debts from 5,000 to 15,000, the same parties take 8 seconds of processor time.
+
+**What it did:** with no options, it took 2 minutes 15 seconds, nearly all of it processor time, and then printed a report and exited with 0. Others like it:
+
+| Parties | Cash of each | Each debt | Time |
+|-|-|-|-|
+| 200, all owing each other | 0 | 100,000.00 to 100,000.02 | 5 min 30 s |
+| 200, all owing each other but one, which owes nothing | 500.01 | 1,000.01 or 1,000.03 | 77 s, with `--exact --transfers` |
+| the same | 50,000.01 | 100,000.01 or 100,000.03 | stopped at 150 s, with the same options |
+| 200, each owing the next 40 | 0 | 10,000.00 or 10,000.01 | 14 s |
+| 100, all owing each other | 0 | 100,000.00 or 100,000.01 | 8 s, where README.md says under a second |
+
+Those ran three or four at a time on four processors, so they may be a little quicker alone. It takes thousands of nearly equal debts, as when costs are split evenly with an odd cent, so an ordinary wedding won't meet it. No file of 50 parties took a second.
+
+### For the owner to decide
+1. **A Hebrew or Arabic name can put figures under the wrong headings.** With `Ann has 500`, `רונית has 0` and `Ann owes רונית 700`, the row's text is in the right order. But a viewer that follows Unicode's rules for direction, as mail programs do, reverses everything from that name on. Put through FriBidi, the row reads `Ann  200.00  500.00  700.00  NAME` under `From  To  Owed  Paid  Unpaid`, so the unpaid amount comes first and the debt last. If both names are Hebrew, the creditor comes before the debtor, in Transfers too. Copies have the same tables, and are meant to be sent.
+2. **Weiß and Weiss are one party,** though they're different surnames. If only Weiß has a `has` line, `Ann owes Weiss 50` pays Weiß with no warning. If both have one, the file is refused. The other way round, `ΓΙΩΡΓΟΣ` doesn't match `Γιώργος`, since Greek drops its accents in capitals, and the message advises a second `has` line. Decide these along with the Turkish names above.
+3. **One cent can undo a whole circle.** If Ann and Bo have nothing and owe each other 5,000, both pay in full. Add a party Cy with nothing, and `Ann owes Cy 0.01`, and nothing at all is paid: Ann is short on her own, and Bo is dragged down, each with 5,000.00 unpaid to the other. That's what SPEC.md's rules give when debts aren't set off, but README.md doesn't warn of it.
+4. **A space between thousands can change the creditor.** If Hall and Hall 2 are both parties, `Ann owes Hall 2 500` is 500.00 to Hall 2, even when the gap is the narrow no-break space that French spreadsheets put in 2 500. Without a Hall 2 it's refused, but the message advises adding `Hall 2 has 0`, and doesn't mention the amount.
