@@ -822,3 +822,48 @@ test "the help is printed on standard output" with scenarios {
     expect run_command(each("--help", "-h", "wedding.txt --help")) == CommandResult { stdout: help }
   })
 }
+
+// These names are kept out of the tables below, which an editor would show in the wrong order.
+const david = "דוד"
+const ronit = "רונית"
+
+fn marked(name: Str) -> Text { "\u{200e}{name}\u{200e}" }
+
+test "a Hebrew name is shown between left-to-right marks" with scenarios {
+  input = """
+    {david} has 500
+    {ronit} has 0
+    {david} owes {ronit} 700
+    """
+  expected = """
+    Proposed settlement
+    Of 700.00 owed, 500.00 is paid and 200.00 is not.
+
+    Payments
+      From  To       Owed    Paid  Unpaid
+      {marked(david)}   {marked(ronit)}  700.00  500.00  200.00
+
+    Parties
+      Party    Cash  Receives    Pays      Net   Keeps
+      {marked(david)}    500.00      0.00  500.00  -500.00    0.00
+      {marked(ronit)}    0.00    500.00    0.00   500.00  500.00
+
+    Short on their own (even if everyone paid them in full)
+      Party    Owes  Share paid  Unpaid  Own gap
+      {marked(david)}    700.00      71.42%  200.00   200.00
+
+    Dragged down by others (short only because they aren't paid in full)
+      None.
+
+    Offsets (these count as paid, and no money moves)
+      None.
+
+    Transfers (finish each step before the next)
+      Step  From  To     Amount
+         1  {marked(david)}   {marked(ronit)}  500.00
+
+    """
+  with_tool(() => {
+    expect run_command("--transfers -", input: input) == CommandResult { stdout: expected }
+  })
+}
