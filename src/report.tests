@@ -1,5 +1,6 @@
 // These tests read the printed report back, and work out every cell from the model.
-import ./book { Book }
+import unicode
+import ./book { Book, Party }
 import ./model
 import ./money { show }
 import ./plan
@@ -185,4 +186,48 @@ test "a small book's report matches the model" (sketch: Sketch) {
 
 test "a tangled book's report matches the model" (seed: u64) {
   expect_same_as_model(tangled_book(seed, party_count, 100_000))
+}
+
+table Piece     | text: Str          | is_right_to_left: Bool {
+  latin         | "a"                | false
+  wide          | "花"               | false
+  bracket       | "("                | false
+  emoji         | "\u{2764}\u{fe0f}" | false
+  hebrew        | "\u{5d3}"          | true
+  hebrew_vowel  | "\u{5b8}"          | true
+  arabic_digit  | "\u{663}"          | true
+  arabic_joined | "\u{fefb}"         | true
+  adlam         | "\u{1e900}"        | true
+}
+
+type Name = List<Piece> where it.size <= 6
+
+// The report with every table, and then each party's copy.
+fn all_that_is_printed(book: Book, names: [Text]) -> Text {
+  parties = List.filled_by(party_count, at => Party { ..book.parties[at], name: names[at] })
+  arranged = schedule.arrange(plan.propose(settlement.settle(Book { ..book, parties })))
+  render_with_transfers(arranged, true)
+    + List.filled_by(party_count, party => render_copy(arranged, party)).join("")
+}
+
+// Each name is compared with a plain one that's just as wide.
+test "every right-to-left name is between marks that take no room, and no other name is" (
+  drawn: [Name; party_count],
+  seed: u64,
+) {
+  var names = List<Text>(), stand_ins = List<Text>()
+  for party, pieces in drawn {
+    name = "{pieces.map(piece => piece.text).join("")}{party}"
+    names.push(name)
+    stand_ins.push("VWXYZ"[party..party + 1].repeat(unicode.display_width(name)))
+  }
+
+  book = tangled_book(seed, party_count, 100_000)
+  var expected = all_that_is_printed(book, stand_ins)
+  for party, name in names {
+    mark = if drawn[party].any(piece => piece.is_right_to_left) { "\u{200e}" } else { "" }
+    expected = expected.replace(stand_ins[party], "{mark}{name}{mark}")
+  }
+
+  expect all_that_is_printed(book, names) == expected
 }
