@@ -22,6 +22,7 @@
 16. A party's copy shows nobody else's cash, and no debt, payment or transfer between two other parties.
 17. Every debtor that leaves part of a party's claim unpaid has exactly one row under Short parties that owe you in that party's copy.
 18. A copy gives a debtor the same share as the report, and calls it short on its own only if the report does.
+19. A viewer that follows Unicode's rules for direction shows every row's cells in the order of their headings.
 
 ## Other rules
 - Names that differ only in case, or in how much space is between their words, are the same party, which is shown as its `has` line spells it. A name can't include the lower-case words `has` or `owes`.

@@ -69,6 +69,8 @@ For the file above, it prints:
 - **Own gap** is what a party would still lack if everyone paid it in full.
 - **Round** is when a party fell short. Round 1 has those who are short on their own, round 2 those whom they drag down, and so on.
 
+Wherever the report or a copy shows a right-to-left name, such as a Hebrew or Arabic one, it has a left-to-right mark (U+200E) just before and just after it, so that a mail program doesn't reverse the row. That's any name with a character in U+0590–08FF, U+FB1D–FDFF, U+FE70–FEFC, U+10800–10FFF or U+1E800–1EFFF. The marks are invisible and take no room. Other names, and error messages, have none.
+
 ### What to send, and when
 
 `--transfers` adds two tables at the end of the report, and changes no figure above them:
@@ -161,7 +163,7 @@ A word is refused as an amount only if it's malformed or too large.
 - A row has the debtor's name and the report's share for it, and says `short on its own` exactly when the report does.
 - Any other reason names the copy's party exactly when that party underpaid the debtor, says `others` exactly when someone else did, and names nobody else. Underpaying by less than a cent counts, even if Payments shows 0.00 unpaid.
 
-**The report** (src/report.stet). The summary line and every cell of the four main tables, Offsets and Transfers have the right text, under the right column. Each debt and each party has one row, and each short party has one in the table for its class. Offsets has a row for each payment with an offset. Transfers has a row for each payment that needs money sent, in order of step.
+**The report** (src/report.stet). The summary line and every cell of the four main tables, Offsets and Transfers have the right text, under the right column. Each debt and each party has one row, and each short party has one in the table for its class. Offsets has a row for each payment with an offset. Transfers has a row for each payment that needs money sent, in order of step. In those cells, and under Short parties that owe you, each right-to-left name is between its two marks, and none is added to any other name (src/direction.stet).
 
 **What's printed, and the exit code** (src/main.stet).
 
@@ -180,6 +182,7 @@ Before anything is printed, it's checked once more that each party pays in full 
 - Where a line ends, which characters are spaces, invisible or unusual line breaks, and which names are the same party, in the file or after `--for`, so also that the kind of apostrophe, quote or dash changes nothing. The proofs use the same definitions as the code.
 - That the rounding finishes without a crash. It starts from a library's minimum-cost flow, which isn't proved not to panic, and its search for less error isn't proved to end. Nor are its sums all proved not to overflow.
 - That the search for the offsets ends, and that no sum or index in it or in finding the steps is out of range. Also that the transfers within a step are in the order of Payments, and that a copy's first four tables keep their rows in order and repeat none.
+- Which characters make a name right-to-left, the marks in a copy's title and in the table of `--exact`, and that a viewer then keeps the cells in order. test/direction.py asks FriBidi that, and is skipped where it isn't installed.
 - The titles and headings, lining the cells up, which tables and columns are printed, the fractions of `--exact`, the command line and its help, and getting the file's bytes.
 
 The tests compare small events with a slow model, which tries every set of short parties, every way to round and every circle that could send less, and read each cell back from the report. test/large.py solves large ones again with Python's fractions, round by round. It checks every cell, that the settlement pays the most, and that the rounding has the least error. It also makes the transfers step by step, checks that no less could be sent, and compares a party's copy with the report, for up to 200 parties who all owe each other.

@@ -2,6 +2,7 @@
 import big { Nat }
 import ./book { Book, Debt }
 import ./clearing { Shares }
+import ./direction { mark, marked, marks_keep_names_apart }
 import ./money { show, shown }
 import ./offsets { Split }
 import ./plan { Plan, each_payment_is_fair, paid_by, paid_to, totals_fit }
@@ -75,6 +76,12 @@ fn sheets_of_copy(schedule: Schedule, party: Size) -> List<Sheet> {
   claim result[4] == short_parties_that_owe(plan, party)
 
   own_name = name(schedule.plan, party)
+  prove every at, other in plan.exact.book.parties {
+    (marked(other.name) == own_name) == (at == party)
+  } by {
+    marks_keep_names_apart(other.name, plan.exact.book.parties[party].name)
+  }
+
   proof the_name_finds_its_rows(payments(plan), plan.exact.book.debts, own_name, party)
   proof the_name_finds_its_rows(offset_payments(schedule), with_offsets, own_name, party)
   proof the_name_finds_its_rows(transfers(schedule), with_transfers, own_name, party)
@@ -110,7 +117,9 @@ fn summary(plan: Plan) -> Text {
       + " is paid and ".bytes
       + shown(all_owed - all_paid)
       + " is not.".bytes
+  claim never panics
 
+  proof totals_fit(plan)
   owed = plan.payments.sum(payment => payment.debt.amount)
   paid = plan.payments.sum(payment => payment.paid)
   "Of {show(owed)} owed, {show(paid)} is paid and {show(owed - paid)} is not."
@@ -121,8 +130,8 @@ fn payments(plan: Plan) -> Sheet {
   claim result.rows.size == book.debts.size
   claim every row, debt in book.debts {
     paid = plan.payments[row].paid
-    result.cell(row, :from) == book.parties[debt.debtor].name
-      and result.cell(row, :to) == book.parties[debt.creditor].name
+    result.cell(row, :from) == marked(book.parties[debt.debtor].name)
+      and result.cell(row, :to) == marked(book.parties[debt.creditor].name)
       and result.cell(row, :owed) == shown(debt.amount)
       and result.cell(row, :paid) == shown(paid)
       and result.cell(row, :unpaid) == shown(debt.amount - paid)
@@ -146,7 +155,7 @@ fn payments(plan: Plan) -> Sheet {
 fn parties(plan: Plan) -> Sheet {
   claim result.rows.size == plan.exact.book.parties.size
   claim every row, party in plan.exact.book.parties {
-    result.cell(row, :party) == party.name
+    result.cell(row, :party) == marked(party.name)
       and result.cell(row, :cash) == shown(party.cash)
       and result.cell(row, :receives) == shown(paid_to(plan.payments, row))
       and result.cell(row, :pays) == shown(paid_by(plan.payments, row))
@@ -154,6 +163,9 @@ fn parties(plan: Plan) -> Sheet {
       and result.cell(row, :keeps) == shown(party.cash + plan.net(row))
   }
 
+  claim never panics
+
+  proof totals_fit(plan)
   rows = List.filled_by(plan.accounts.size, party => {
     account = plan.accounts[party]
     row: List<Text> = [
@@ -174,7 +186,7 @@ fn parties(plan: Plan) -> Sheet {
 spec fn shows_shortfall(sheet: Sheet, row: Int, plan: Plan, party: Int) -> Bool {
   book = plan.exact.book
   0 <= party < book.parties.size
-    and sheet.cell(row, :party) == book.parties[party].name
+    and sheet.cell(row, :party) == marked(book.parties[party].name)
     and sheet.cell(row, :owes) == shown(book.owes(party))
     and sheet.cell(row, :share) == as_percent(plan.exact.shares, party)
     and sheet.cell(row, :unpaid) == shown(book.owes(party) - paid_by(plan.payments, party))
@@ -246,8 +258,8 @@ fn exact_shares(plan: Plan) -> Sheet {
 spec fn shows_who_pays(sheet: Sheet, row: Int, book: Book, debt: Debt) -> Bool {
   debt.debtor < book.parties.size
     and debt.creditor < book.parties.size
-    and sheet.cell(row, :from) == book.parties[debt.debtor].name
-    and sheet.cell(row, :to) == book.parties[debt.creditor].name
+    and sheet.cell(row, :from) == marked(book.parties[debt.debtor].name)
+    and sheet.cell(row, :to) == marked(book.parties[debt.creditor].name)
 }
 
 fn offset_payments(schedule: Schedule) -> Sheet {
@@ -303,7 +315,7 @@ fn short_parties_that_owe(plan: Plan, creditor: Size) -> Sheet {
   claim result.columns == [:party, :share, :reason] and result.rows.size == listed.size
   claim every row, debtor in listed {
     result.rows[row].size == 3
-      and result.cell(row, :party) == plan.exact.book.parties[debtor].name
+      and result.cell(row, :party) == marked(plan.exact.book.parties[debtor].name)
       and result.cell(row, :share) == as_percent(plan.exact.shares, debtor)
       and result.cell(row, :reason) == reason(plan, debtor, creditor)
   }
@@ -369,9 +381,9 @@ fn reason(plan: Plan, debtor: Size, reader: Size) -> Text {
   claim if exact.standing(debtor) is :short_on_its_own {
     result == "short on its own"
   } else if by_reader and by_others {
-    result == "underpaid by ".bytes + exact.book.parties[reader].name.bytes + " and others".bytes
+    result == "underpaid by ".bytes + marked(exact.book.parties[reader].name) + " and others".bytes
   } else if by_reader {
-    result == "underpaid by ".bytes + exact.book.parties[reader].name.bytes
+    result == "underpaid by ".bytes + marked(exact.book.parties[reader].name)
   } else {
     by_others and result == "underpaid by others"
   }
@@ -412,7 +424,7 @@ fn lowest_terms(numerator: Nat, denominator: Nat) -> Text {
   "{top.quotient}/{bottom.quotient}"
 }
 
-fn name(plan: Plan, party: Size) -> Text { plan.exact.book.parties[party].name }
+fn name(plan: Plan, party: Size) -> Text { mark(plan.exact.book.parties[party].name) }
 
 fn standing_as(exact: Settlement, standing: Standing) -> List<Int> {
   claim every party in result { 0 <= party < exact.book.parties.size }
@@ -451,10 +463,11 @@ spec fn as_percent(shares: Shares, party: Int) -> [u8] {
 }
 
 fn percent_paid(exact: Settlement, party: Size) -> Text {
+  proved require party < exact.book.parties.size
   claim result == as_percent(exact.shares, party)
+  claim never panics except ["deep recursion"]
 
-  prove party >= exact.book.parties.size
-    or 0 <= exact.shares.numerator(party) <= exact.shares.scale()
+  prove 0 <= exact.shares.numerator(party) <= exact.shares.scale()
   scaled = exact.shares.numerators[party].mul_int(10_000)
   hundredths = scaled.div_rounded(exact.shares.denominator, :down)?.to_int()
     else panic("a share is from 0 to 1")
@@ -469,7 +482,7 @@ fn short_debtors(plan: Plan, creditor: Size) -> List<Text> {
       .filter(
         debt => debt.creditor == creditor and shares.paid_on(debt) < debt.amount * shares.scale()
       )
-      .map(debt => book.parties[debt.debtor].name)
+      .map(debt => marked(book.parties[debt.debtor].name))
 
   underpaid_debts(plan.exact, creditor).map(debt => name(plan, debt.debtor))
 }

@@ -225,8 +225,8 @@ test "every right-to-left name is between marks that take no room, and no other 
   book = tangled_book(seed, party_count, 100_000)
   var expected = all_that_is_printed(book, stand_ins)
   for party, name in names {
-    mark = if drawn[party].any(piece => piece.is_right_to_left) { "\u{200e}" } else { "" }
-    expected = expected.replace(stand_ins[party], "{mark}{name}{mark}")
+    side = if drawn[party].any(piece => piece.is_right_to_left) { "\u{200e}" } else { "" }
+    expected = expected.replace(stand_ins[party], "{side}{name}{side}")
   }
 
   expect all_that_is_printed(book, names) == expected

@@ -1,7 +1,9 @@
 // A table of the report, and how it's laid out.
 import unicode
 
-pub table Column | heading: Str             | align: unicode.Align {
+pub type Align = left | right
+
+pub table Column | heading: Str             | align: Align {
   party          | "Party"                  | :left
   from           | "From"                   | :left
   to             | "To"                     | :left
@@ -27,6 +29,7 @@ pub table Column | heading: Str             | align: unicode.Align {
 }
 
 pub data Sheet { title: Text, columns: List<Column>, rows: List<List<Text>> }
+  where rows.all(cells => cells.size == columns.size)
 
 // The text in a row that's under a column's heading.
 pub spec fn Sheet.cell(self, row: Int, column: Column) -> [u8] {
@@ -63,14 +66,27 @@ fn has_name(columns: [Column], cells: [Text], name: Str) -> Bool {
 }
 
 pub fn Sheet.lay_out(self) -> Text {
+  claim never panics
+
   if @rows.is_empty() { return "{@title}\n  None.\n" }
 
   var all_rows: List<List<Text>> = [@columns.map(column => Text(column.heading))]
   all_rows.extend(@rows)
-  var text = "{@title}\n"
-  for line in unicode.format_table(all_rows, @columns.map(column => column.align)).lines() {
-    text.add("  {line}\n")
+
+  // unicode.format_table would leave out the marks around a right-to-left name.
+  var lines = List<Text>.filled(all_rows.size, "")
+  for at, column in @columns {
+    var width = 0
+    for cells in all_rows { width = max(width, unicode.display_width(cells[at])) }
+    for row, cells in all_rows { lines[row].add("  {column.pad(cells[at], width)}") }
   }
 
-  text
+  "{@title}\n" + lines.map(line => "{line.trim_end()}\n").join("")
+}
+
+fn Column.pad(self, cell: Str, width: Int) -> Text {
+  match @align {
+    :left => unicode.pad_end(cell, width)
+    :right => unicode.pad_start(cell, width)
+  }
 }
