@@ -26,7 +26,8 @@
 
 ## Other rules
 - Names that differ only in case, or in how much space is between their words, are the same party, which is shown as its `has` line spells it. A name can't include the lower-case words `has` or `owes`.
-- Invisible characters, such as a zero-width space, a soft hyphen or a byte-order mark, don't change how a line is read or which party it names. But outside its comment, a line can't have control characters or marks that change the direction of text.
+- Invisible characters, such as a zero-width space, a soft hyphen, a byte-order mark or a left-to-right mark (U+200E), don't change how a line is read or which party it names. But outside its comment, a line can't have control characters or any other mark that changes the direction of text.
+- A U+200E that's typed in a name is never shown, though other invisible characters are kept. So a name that's pasted from the report into a `has` line gets just one pair of marks, and none in an error message.
 - A line ends at LF, CR LF or CR. Any other line break (U+000B, U+000C, U+0085, U+2028 or U+2029) is a mistake, even in a comment, since editors disagree on whether it begins a new line.
 - Several lines with the same debtor and creditor add up to one debt. A debt of 0 is allowed, and a debt to oneself isn't.
 - Debts in both directions are each a claim of their own, and aren't set off before the settlement is worked out. Offsets only say how much of a payment needs no money to move, and change no figure of the settlement.

@@ -69,7 +69,7 @@ For the file above, it prints:
 - **Own gap** is what a party would still lack if everyone paid it in full.
 - **Round** is when a party fell short. Round 1 has those who are short on their own, round 2 those whom they drag down, and so on.
 
-Wherever the report or a copy shows a right-to-left name, such as a Hebrew or Arabic one, it has a left-to-right mark (U+200E) just before and just after it, so that a mail program doesn't reverse the row. That's any name with a character in U+0590–08FF, U+FB1D–FDFF, U+FE70–FEFC, U+10800–10FFF or U+1E800–1EFFF. The marks are invisible and take no room. Other names, and error messages, have none.
+Wherever the report or a copy shows a right-to-left name, such as a Hebrew or Arabic one, it has a left-to-right mark (U+200E) just before and just after it, so that a mail program doesn't reverse the row. That's any name with a character in U+0590–08FF, U+FB1D–FDFF, U+FE70–FEFC, U+10800–10FFF or U+1E800–1EFFF. The marks are invisible and take no room. Other names, and error messages, have none. A name can be pasted with its marks into the file or after `--for`, where U+200E is ignored like a zero-width space. Other direction marks are refused in a line.
 
 ### What to send, and when
 
@@ -179,7 +179,7 @@ Before anything is printed, it's checked once more that each party pays in full 
 ### Only tested
 
 - That a correct file is accepted as a whole and read without a crash, that a mistake is given the right line and message, and that the order of the lines changes nothing.
-- Where a line ends, which characters are spaces, invisible or unusual line breaks, and which names are the same party, in the file or after `--for`, so also that the kind of apostrophe, quote or dash changes nothing. The proofs use the same definitions as the code.
+- Where a line ends, which characters are spaces, invisible or unusual line breaks, that a name loses just its pasted marks, and which names are the same party, in the file or after `--for`, so also that the kind of apostrophe, quote or dash changes nothing. The proofs use the same definitions as the code.
 - That the rounding finishes without a crash. It starts from a library's minimum-cost flow, which isn't proved not to panic, and its search for less error isn't proved to end. Nor are its sums all proved not to overflow.
 - That the search for the offsets ends, and that no sum or index in it or in finding the steps is out of range. Also that the transfers within a step are in the order of Payments, and that a copy's first four tables keep their rows in order and repeat none.
 - Which characters make a name right-to-left, the marks in a copy's title and in the table of `--exact`, and that a viewer then keeps the cells in order. test/direction.py asks FriBidi that, and is skipped where it isn't installed.

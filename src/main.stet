@@ -7,6 +7,7 @@ import io
 import system
 import tasks
 import ./book { Book }
+import ./direction { unmark }
 import ./plan
 import ./reader
 import ./report
@@ -115,7 +116,7 @@ fn print_copy(take book: Book, name: Str) -> u8 {
   proved require every party in 0..book.parties.size { book.has_a_name_of_its_own(party) }
 
   party = reader.find_party(book.parties, name)
-    else return stop(no_such_party, "the file has no party called \"{name}\"")
+    else return stop(no_such_party, "the file has no party called \"{unmark(name)}\"")
   print(report.render_copy(schedule.arrange(plan.propose(settlement.settle(book))), party))
 }
 

@@ -116,16 +116,16 @@ test "a file is read as it looks, wherever an invisible character is" {
     "#1 has 9",
     "Bo owes Ann Lee",
   )
-  hidden = each('\u{ad}', '\u{200b}', '\u{200d}', '\u{2060}', '\u{fe0f}', '\u{feff}')
+  hidden = each('\u{ad}', '\u{200b}', '\u{200d}', '\u{200e}', '\u{2060}', '\u{fe0f}', '\u{feff}')
   for at in 0..=file.size { expect_no_difference(file, at, hidden) }
 }
 
-test "any invisible character is ignored, unless it could change the text's direction" {
+test "any invisible character is ignored, unless it's a direction mark other than U+200E" {
   ranges = unicode.property_ranges("Default_Ignorable_Code_Point") else panic("it's a property")
   for range in ranges.chunks(2) {
     for code in range[0]..=range[1] {
       hidden = Char.of(u32(code)) else panic("it's a character")
-      if code is 0x61c | 0x200e | 0x200f | 0x202a..=0x202e | 0x2066..=0x2069 {
+      if code is 0x61c | 0x200f | 0x202a..=0x202e | 0x2066..=0x2069 {
         expect problem_in("Ann {hidden} owes Bo 1") == :control_character
       } else {
         expect_no_difference(sample, sample.size - "e owes Bo 2\n".size, hidden)

@@ -1,9 +1,10 @@
 // One line of the planner's file, which is `NAME has AMOUNT` or `NAME owes NAME AMOUNT`.
 import unicode
 import ./book { Cents }
+import ./direction { unmark }
 import ./money
 import ./problem { Problem }
-import ./spelling { key_of, visible, visible_words }
+import ./spelling { is_refused, key_of, visible, visible_words }
 
 // A line with no creditor gives a party's cash.
 pub data Statement { line: Int, party: Text, creditor: Text?, amount: Cents }
@@ -39,11 +40,11 @@ spec fn Statement.is_spelled_by(self, words: [Str]) -> Bool {
     and money.is_amount(visible(words[last]))
     and @amount == money.cents_in(visible(words[last]))
     and any verb in 1..last {
-      @party == words[..verb].join(" ") and match @creditor {
+      @party == name_of(words[..verb]) and match @creditor {
         none => visible(words[verb]) == "has" and verb == last - 1
         some(creditor) => visible(words[verb]) == "owes"
           and verb < last - 1
-          and creditor == words[verb + 1..last].join(" ")
+          and creditor == name_of(words[verb + 1..last])
       }
     }
 }
@@ -51,7 +52,7 @@ spec fn Statement.is_spelled_by(self, words: [Str]) -> Bool {
 // No name has a verb or a control character in it.
 spec fn has_plain_names(bytes: [u8]) -> Bool {
   bytes.utf8() is some(text) and every at, word in words_of(text) {
-    not word.chars.any(c => c.is_unsafe_to_print())
+    not word.chars.any(c => c.is_unsafe_to_print() and c != '\u{200e}')
       and if visible(word) == "has" or visible(word) == "owes" {
         every earlier in words_of(text)[..at] {
           visible(earlier) != "has" and visible(earlier) != "owes"
@@ -69,7 +70,7 @@ pub fn party_given_cash(bytes: [u8]) -> Text? {
   words = words_of(try bytes.utf8())
   verb = words.size - 2
   if verb < 1 or visible(words[verb]) != "has" { return none }
-  words[..verb].join(" ")
+  name_of(words[..verb])
 }
 
 // Returns none for a line that's blank or only a comment. `names` has each party's name by its key.
@@ -103,9 +104,7 @@ pub fn read_statement(line: Int, bytes: [u8], names: Map<Text, Text>) -> Stateme
 
   var words = words_of(text)
   if words.first() is some(first) and is_unspaced_comment(first) { fail Problem.unspaced_comment }
-  if words.any(word => word.chars.any(c => c.is_unsafe_to_print())) {
-    fail Problem.control_character
-  }
+  if words.any(word => word.chars.any(is_refused)) { fail Problem.control_character }
 
   if words.find_where(is_verb) is some(at)
       and visible(words[at]) == "owes"
@@ -124,13 +123,13 @@ pub fn read_statement(line: Int, bytes: [u8], names: Map<Text, Text>) -> Stateme
 
   amount = money.parse(visible(last)) catch e {
     match e {
-      :malformed => fail Problem.bad_amount(last)
+      :malformed => fail Problem.bad_amount(unmark(last))
       :too_large => fail Problem.too_much_money
     }
   }
 
-  creditor: Text? = if is_debt { object.join(" ") } else { none }
-  Statement { line, party: subject.join(" "), creditor, amount }
+  creditor: Text? = if is_debt { name_of(object) } else { none }
+  Statement { line, party: name_of(subject), creditor, amount }
 }
 
 // Some editors begin a new line at these characters and others don't, so there's no telling whether
@@ -154,6 +153,8 @@ fn words_of(text: Str) -> List<Str> {
 fn is_unspaced_comment(word: Str) -> Bool {
   visible(word).strip_prefix("#")?.get(0) is some(next) and not next.is_digit()
 }
+
+fn name_of(words: [Str]) -> Text { unmark(words.join(" ")) }
 
 fn key_of_words(words: [Str]) -> Text { key_of(words.join(" ")) }
 
