@@ -2,6 +2,7 @@
 
 ## Open questions
 - **May a copy name the other parties who underpaid a debtor?** The ticket "Say in a party's copy why it's paid less" asks for the names under the report's Underpaid by. But in examples/eleven.txt, `Caterer  76.82%  underpaid by Planner` would tell the Baker that Planner owes Caterer and doesn't pay in full. Rule 16 forbids that, and the ticket doesn't lift it. So the Baker's copy says `underpaid by others`, and only the party whose copy it is gets named. If the names are wanted, rule 16 needs an exception for them.
+- **Should the older Greek accents count?** Greek capitals also drop breathings, graves and circumflexes, which modern spelling doesn't have. Rule 20 would then have ΑΘΗΝΑ match Ἀθηνᾶ, but the ticket "Read and show foreign names rightly" says that accents other than the acute and the diaeresis still count. So those two don't match, and rule 20 takes the Greek way to be that of modern spelling.
 
 ## What must always hold
 1. Nobody pays more than they owe.
@@ -23,6 +24,7 @@
 17. Every debtor that leaves part of a party's claim unpaid has exactly one row under Short parties that owe you in that party's copy.
 18. A copy gives a debtor the same share as the report, and calls it short on its own only if the report does.
 19. A viewer that follows Unicode's rules for direction shows every row's cells in the order of their headings.
+20. Retyping a name in capitals, whether the usual, the Turkish or the Greek way, never changes any figure or the order of any table.
 
 ## Other rules
 - Names that differ only in case, or in how much space is between their words, are the same party, which is shown as its `has` line spells it. A name can't include the lower-case words `has` or `owes`.

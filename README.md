@@ -31,6 +31,7 @@ Every party needs one `has` line, even for 0, so that a misspelled name is caugh
 - **Comments.** A `#` that stands alone as a word begins a comment, even in `# 1 Catering has 5`. A line such as `#Sponsor has 5,000` is refused, because a comment needs a space after the `#`. That's not caught if a digit from 0 to 9 comes next, or after the line's first word, since `#1 Catering` and `Suite #B` are names. So `#1st Choice has 5` still counts.
 - **Forgotten amounts.** A line is refused if all its words after `owes` are a party's name, as `Ann owes Studio 54` is if there's a party called Studio 54. For a real debt of 54 to Studio, write `Ann owes Studio 54.00`.
 - **Apostrophes, quotes and dashes.** In matching and sorting names, ‘ ’ ʼ (U+2018, U+2019, U+02BC) count as `'`, “ ” (U+201C, U+201D) as `"`, and the dashes from U+2010 to U+2014 as `-`. A party is shown as its `has` line spells it. Other look-alikes, such as letters from different alphabets, stay different, and make two parties if each has a `has` line.
+- **Capitals and accents.** In matching and sorting names, case doesn't count. I, İ and ı all count as i, and an acute accent or a diaeresis on a Greek letter doesn't count, so YILDIZ is Yıldız and ΓΙΩΡΓΟΣ is Γιώργος. Other accents do count, so Rene and René are two parties. The price is that Sıla and Sila are one party, as Weiß and Weiss are. If they're really two, add a word to one's name.
 
 For the file above, it prints:
 
@@ -179,7 +180,7 @@ Before anything is printed, it's checked once more that each party pays in full 
 ### Only tested
 
 - That a correct file is accepted as a whole and read without a crash, that a mistake is given the right line and message, and that the order of the lines changes nothing.
-- Where a line ends, which characters are spaces, invisible or unusual line breaks, that a name loses just its pasted marks, and which names are the same party, in the file or after `--for`, so also that the kind of apostrophe, quote or dash changes nothing. The proofs use the same definitions as the code.
+- Where a line ends, which characters are spaces, invisible or unusual line breaks, that a name loses just its pasted marks, and which names are the same party, in the file or after `--for`, so also that capitals, and the kind of apostrophe, quote or dash, change nothing. The proofs use the same definitions as the code.
 - That the rounding finishes without a crash. It starts from a library's minimum-cost flow, which isn't proved not to panic, and its search for less error isn't proved to end. Nor are its sums all proved not to overflow.
 - That the search for the offsets ends, and that no sum or index in it or in finding the steps is out of range. Also that the transfers within a step are in the order of Payments, and that a copy's first four tables keep their rows in order and repeat none.
 - Which characters make a name right-to-left, the marks in a copy's title and in the table of `--exact`, and that a viewer then keeps the cells in order. test/direction.py asks FriBidi that, and is skipped where it isn't installed.

@@ -19,17 +19,40 @@ pub fn visible_words(text: Str) -> List<Str> {
 
 // Two names are the same party if they have the same key.
 pub fn key_of(name: Str) -> Text {
-  var plain = ""
-  for c in visible(name).chars { plain.push_char(plain_form(c)) }
+  // Case goes first, since that can bring out an accent or an apostrophe, as in İ and ŉ.
+  caseless = unicode.name_key(visible(name))
+  if caseless.bytes.is_ascii() { return caseless }
+
+  var plain = "", letter = ' '
+  for c in unicode.nfd(caseless).chars {
+    if not is_accent(c) { letter = plain_form(c) }
+    if not is_ignored_on(letter, c) { plain.push_char(plain_form(c)) }
+  }
+
   unicode.name_key(plain)
 }
 
-// Phones and word processors put in curly marks and other dashes as one types.
+fn is_accent(c: Char) -> Bool {
+  unicode.category(c) is :nonspacing_mark | :spacing_mark | :enclosing_mark
+}
+
+// In capitals, Turkish puts a dot on an I, and Greek drops an acute and may add a diaeresis.
+fn is_ignored_on(letter: Char, accent: Char) -> Bool {
+  match accent {
+    '\u{307}' => letter == 'i'
+    '\u{301}' | '\u{308}' => unicode.is_letter(letter) and unicode.script(letter) == :greek
+    else => false
+  }
+}
+
+// Phones and word processors put in curly marks and other dashes as one types. The Turkish ı has
+// the same capital as i usually does.
 fn plain_form(c: Char) -> Char {
   match c {
     '\u{2018}' | '\u{2019}' | '\u{2bc}' => '\''
     '\u{201c}' | '\u{201d}' => '"'
     '\u{2010}'..='\u{2014}' => '-'
+    'ı' => 'i'
     else => c
   }
 }

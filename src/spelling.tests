@@ -118,10 +118,14 @@ test "any letter, with any accent, has the same key in every kind of capitals" {
     if unicode.upper("{c}") == "{c}" and not unicode.is_upper(c) { continue }
 
     for accent in accents {
-      for name in ["{c}{accent}ι", unicode.nfd("{c}{accent}ι")] {
-        expect key_of(unicode.upper(name)) == key_of(name)
-        expect key_of(turkish_capitals(name)) == key_of(name)
-        if is_greek_letter(c) { expect key_of(greek_capitals(name)) == key_of(name) }
+      typed = "{c}{accent}ι"
+
+      // An iota under a letter becomes a capital after it, and `upper` would move the accent there.
+      would_move = accent != "" and unicode.nfd("{c}").contains("\u{345}")
+      for name in [if would_move { unicode.nfd(typed) } else { typed }, unicode.nfd(typed)] {
+        expect key_of(unicode.upper(name)) == key_of(typed)
+        expect key_of(turkish_capitals(name)) == key_of(typed)
+        if is_greek_letter(c) { expect key_of(greek_capitals(name)) == key_of(typed) }
       }
     }
   }
