@@ -1,0 +1,54 @@
+#!/usr/bin/env python3
+"""Checks that nearly equal debts take at most three times as long as random ones."""
+import os
+import random
+import resource
+import subprocess
+
+SIZE = 200
+rng = random.Random(1)
+
+
+def write(name, debt, cash=0, first_debtor=0):
+    """Everyone from the first debtor on owes everyone else `debt(debtor, creditor)` cents."""
+    def show(cents):
+        return f"{cents // 100}.{cents % 100:02}"
+
+    with open(name, "w") as file:
+        file.writelines(f"P{a:03} has {show(cash)}\n" for a in range(SIZE))
+        file.writelines(
+            f"P{a:03} owes P{b:03} {show(debt(a, b))}\n"
+            for a in range(first_debtor, SIZE) for b in range(SIZE) if a != b
+        )
+    return name
+
+
+def start(name):
+    return subprocess.Popen(
+        [os.environ["PROGRAM"], "--exact", "--transfers", name], stdout=subprocess.DEVNULL
+    )
+
+
+def processor_time(run):
+    _, status, usage = os.wait4(run.pid, 0)
+    assert status == 0, f"{run.args[-1]}: the run was stopped or failed"
+    return usage.ru_utime + usage.ru_stime
+
+
+def check(names):
+    """Runs the files beside the random one, so that a busy machine slows them all alike."""
+    usual, *runs = map(start, [RANDOM, *names])
+    allowed = 3 * processor_time(usual)
+    for run in runs:
+        resource.prlimit(run.pid, resource.RLIMIT_CPU, (int(allowed) + 2,) * 2)
+    for run in runs:
+        seconds = processor_time(run)
+        assert seconds <= allowed, f"{run.args[-1]}: {seconds:.0f} s is over {allowed:.0f} s"
+
+
+RANDOM = write("random", lambda a, b: rng.randint(500_000, 1_500_000))
+check([
+    write("two_amounts", lambda a, b: 1_000_000 + rng.randrange(2)),
+    write("three_amounts", lambda a, b: 10_000_000 + rng.randrange(3)),
+    write("with_cash", lambda a, b: 10_000_001 + 2 * rng.randrange(2), 5_000_001, first_debtor=1),
+])
