@@ -261,6 +261,15 @@ def near_ties(size):
     return cash, {(a, b): 10**12 + rng.randrange(1000) for a in debtors for b in creditors}
 
 
+def nearly_equal(size, cash):
+    """Everyone owes everyone else the same, give or take two cents. With cash, one owes nothing."""
+    rng = random.Random(size)
+    names = [f"P{n}" for n in range(size)]
+    debtors = names[1:] if cash else names
+    debts = {(a, b): 10**9 + 1 + 2 * rng.randrange(2) for a in debtors for b in names if a != b}
+    return dict.fromkeys(names, cash), debts
+
+
 def ladder(size):
     """Everyone owes everyone else a little, and the next party a lot, so money has far to go."""
     rng = random.Random(size)
@@ -276,5 +285,7 @@ check(*tangle(20, 2**63 // 400))  # The total is about half of the most that's a
 check(*ring(500))
 check(*cashless_circles(8, 12))
 check(*near_ties(30))
+check(*nearly_equal(40, 0))
+check(*nearly_equal(40, 10**9 // 2 + 1))
 check_transfers_and_copy(*tangle(200, 5_000_000))
 check_transfers_and_copy(*ladder(200))

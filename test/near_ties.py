@@ -1,9 +1,13 @@
 #!/usr/bin/env python3
-"""Checks that nearly equal debts take at most three times as long as random ones."""
+"""Checks that nearly equal debts take at most three times as long as random ones.
+
+An argument says how many times to draw files of each pattern, which is once by default.
+"""
 import os
 import random
 import resource
 import subprocess
+import sys
 
 SIZE = 200
 rng = random.Random(1)
@@ -46,9 +50,28 @@ def check(names):
         assert seconds <= allowed, f"{run.args[-1]}: {seconds:.0f} s is over {allowed:.0f} s"
 
 
+# Whether a debt has the extra cents. A search may be quick on one pattern and slow on another.
+PATTERNS = {
+    "scattered": lambda a, b: rng.randrange(2),
+    "in_order": lambda a, b: a < b,
+    "by_creditor": lambda a, b: rng.randrange(SIZE) < b,
+}
+
+
+def draw(pattern):
+    """With cash, one party owes nothing and the rest pay half, so only even extra cents tie."""
+    amount = rng.randrange(1_000_001, 10_000_000, 2)
+    cash = rng.choice([0, amount // 2 + 1])
+    extra = rng.choice([-1, 1, 2]) * (2 if cash else 1)
+    name = f"{pattern}_{amount}_{extra}_{cash}"
+    return write(name, lambda a, b: amount + extra * PATTERNS[pattern](a, b), cash, int(cash > 0))
+
+
 RANDOM = write("random", lambda a, b: rng.randint(500_000, 1_500_000))
 check([
     write("two_amounts", lambda a, b: 1_000_000 + rng.randrange(2)),
     write("three_amounts", lambda a, b: 10_000_000 + rng.randrange(3)),
     write("with_cash", lambda a, b: 10_000_001 + 2 * rng.randrange(2), 5_000_001, first_debtor=1),
 ])
+for _ in range(int(sys.argv[1]) if sys.argv[1:] else 1):
+    check([draw(pattern) for pattern in PATTERNS])
