@@ -38,7 +38,7 @@
 - All the cash and debts in a file may add up to at most 92,233,720,368,547,758.07.
 - A file that names no parties is a mistake. Only one mistake is reported in a run.
 - Tables are sorted by name, and those dragged down by round first. The order of the file's lines changes nothing.
-- Cents are rounded together. Each payment goes to the nearest cent, unless that would move a party's total by a whole cent. Then the payments that add the least error go the other way. So equal claims may be paid a cent apart, and a larger claim may get a cent less than a smaller one.
+- Cents are rounded together. Each payment goes to the nearest cent, unless that would move a party's total by a whole cent. Then the payments that add the least error go the other way. So equal claims may be paid a cent apart, and a larger claim may get a cent less than a smaller one. If several roundings have the least error, the one that's chosen depends only on the figures and on how the parties' names sort.
 - Who is short is decided by the exact settlement, so a party that's short by less than a cent is listed even if its payments round up to all that it owes. The share paid is rounded down, and so never shows as 100.00%.
 - If several splits send the least, the one that's chosen depends only on the payments and on how the parties' names sort.
 - A party makes all of its transfers in one step: the first at which its cash, and what it was sent in earlier steps, cover them all.

@@ -120,7 +120,7 @@ The name after `--for` is matched as names in the file are. `--transfers` beside
 
 It exits with 0 if it printed a settlement or the help, 1 for a mistake in the file, 2 for a wrong command line, a file that can't be read or a `--for` that names no party, and 3 if the report or the help couldn't be written, as on a full disk or a closed pipe.
 
-It's for one event, with up to about 200 parties. Larger files may be slow, and aren't refused. A hundred parties who all owe each other take under a second, and two hundred about 8 seconds. `--transfers` or `--for` adds a fraction of a second to that. The time grows steeply with the number of short parties, even if there are few debts. With three random debts each, two hundred parties take a second, four hundred about 20 seconds, and a thousand hadn't finished after 100. A thousand short parties who each owe only the same creditor take about 13 seconds.
+It's for one event, with up to about 200 parties. Larger files may be slow, and aren't refused. A hundred parties who all owe each other take under a second, and two hundred about 8 seconds. `--transfers` or `--for` adds a fraction of a second to that. If their debts are all within a few cents of each other, it takes up to about twice as long. Debts in the billions double the time too, whether or not they're nearly equal. The time grows steeply with the number of short parties, even if there are few debts. With three random debts each, two hundred parties take a second, four hundred about 20 seconds, and a thousand hadn't finished after 100. A thousand short parties who each owe only the same creditor take about 13 seconds.
 
 ## What's proved, checked and tested
 
@@ -186,4 +186,4 @@ Before anything is printed, it's checked once more that each party pays in full 
 - Which characters make a name right-to-left, the marks in a copy's title and in the table of `--exact`, and that a viewer then keeps the cells in order. test/direction.py asks FriBidi that, and is skipped where it isn't installed.
 - The titles and headings, lining the cells up, which tables and columns are printed, the fractions of `--exact`, the command line and its help, and getting the file's bytes.
 
-The tests compare small events with a slow model, which tries every set of short parties, every way to round and every circle that could send less, and read each cell back from the report. test/large.py solves large ones again with Python's fractions, round by round. It checks every cell, that the settlement pays the most, and that the rounding has the least error. It also makes the transfers step by step, checks that no less could be sent, and compares a party's copy with the report, for up to 200 parties who all owe each other.
+The tests compare small events with a slow model, which tries every set of short parties, every way to round and every circle that could send less, and read each cell back from the report. test/large.py solves large ones again with Python's fractions, round by round. It checks every cell, that the settlement pays the most, and that the rounding has the least error. It also makes the transfers step by step, checks that no less could be sent, and compares a party's copy with the report, for up to 200 parties who all owe each other. test/near_ties.py checks that nearly equal debts among 200 take at most three times as long as random ones.

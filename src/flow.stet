@@ -4,8 +4,9 @@
 // way. That can always be done, as proofs/flow.stet shows.
 import big { Integer }
 import graph
+import random
 import ./numbers { Numbers, item }
-import ./walks { Turn, cycle_with_less_error, end_of, fit_under, is_walk, start_of }
+import ./walks { Search, Turn, are_reversed, end_of, fit_under, is_walk, start_of }
 
 part proofs/flow
 
@@ -258,14 +259,33 @@ fn Flow.lower_error(self, edit cents: [Int]) {
   claim @is_near(cents) and @balances(cents) and @has_least_error(cents)
   claim never panics
 
-  loop {
-    turns = @turns(cents)
-    cycle = cycle_with_less_error(turns, @node_count) else {
-      proof heights_show_the_least(self, cents, turns)
-      return
-    }
+  // In the order of the debts, a file with a regular pattern takes several times as long. The seed
+  // is fixed, so the same debts always get the same rounding.
+  var order = List.filled_by(cents.size, at => at), rng = random.new(0)
+  rng.shuffle(edit order)
 
-    @turn_along(edit cents, turns, cycle)
+  var search = Search(@turns(cents), @node_count)
+  while not search.is_done() {
+    invariant @is_near(cents) and @balances(cents) and @are_turns(cents, search.turns)
+
+    for at in order {
+      invariant @is_near(cents) and @balances(cents) and @are_turns(cents, search.turns)
+
+      cycle = search.follow(at) else continue
+      spec before = cents
+      spec turns = search.turns
+      @turn_along(edit cents, search.turns, cycle)
+      search.reverse(cycle)
+      proof turns_lead_back(self, before, turns, cycle, cents, search.turns)
+    }
+  }
+
+  proof heights_show_the_least(self, cents, search.turns)
+}
+
+spec fn are_turned(before: [Int], after: [Int], turns: [Turn], walk: [Int]) -> Bool {
+  after.size == before.size and turns.size == before.size and every at, turn in turns {
+    after[at] == before[at] + if walk.has(at) { turn.change } else { 0 }
   }
 }
 
@@ -276,15 +296,14 @@ fn Flow.turn_along(self, edit cents: [Int], turns: [Turn], walk: [Int]) {
     @is_near(cents),
     @are_turns(cents, turns),
     is_walk(turns, walk, from, to)
-  claim @is_near(cents)
+  claim @is_near(cents) and are_turned(old cents, cents, turns, walk)
   claim every node in 0..@node_count {
     @net(cents, node, cents.size)
       == @net(old cents, node, cents.size) + Int(node == to) - Int(node == from)
   }
 
   for step, at in walk {
-    invariant @is_near(cents)
-      and every later in step..walk.size { cents[walk[later]] == (old cents)[walk[later]] }
+    invariant @is_near(cents) and are_turned(old cents, cents, turns, walk[..step])
 
     spec before = cents
     cents[at] += turns[at].change

@@ -159,6 +159,29 @@ proof fn excess_has_a_way_out(flow: Flow, cents: [Int], turns: [Turn], inside: [
   }
 }
 
+// Once a transfer is rounded the other way, its turn is the one that would undo that.
+proof fn turns_lead_back(
+  flow: Flow,
+  cents: [Int],
+  turns: [Turn],
+  walk: [Int],
+  new_cents: [Int],
+  new_turns: [Turn],
+) {
+  require flow.is_in_range(), flow.is_near(cents), flow.are_turns(cents, turns)
+  require every at in walk { 0 <= at < turns.size and turns[at].change != 0 }
+  require are_turned(cents, new_cents, turns, walk), are_reversed(turns, new_turns, walk)
+  claim flow.are_turns(new_cents, new_turns)
+
+  prove every at, turn in new_turns { flow.is_turn(new_cents, at, turn) } by {
+    prove flow.is_turn(cents, at, turns[at])
+    prove -flow.scale.value() < flow.error(cents, at) < flow.scale.value()
+    prove flow.error(new_cents, at)
+      == flow.error(cents, at)
+        - if walk.has(at) { turns[at].change * flow.scale.value() } else { 0 }
+  }
+}
+
 // Another rounding makes some of the turns. The money climbs no more than before, so those turns
 // add no less than nothing to the error.
 proof fn no_other_has_less_error(
