@@ -1,7 +1,6 @@
 # Notes
 
 ## Open questions
-- **May a copy name the other parties who underpaid a debtor?** The ticket "Say in a party's copy why it's paid less" asks for the names under the report's Underpaid by. But in examples/eleven.txt, `Caterer  76.82%  underpaid by Planner` would tell the Baker that Planner owes Caterer and doesn't pay in full. Rule 16 forbids that, and the ticket doesn't lift it. So the Baker's copy says `underpaid by others`, and only the party whose copy it is gets named. If the names are wanted, rule 16 needs an exception for them.
 - **Should the older Greek accents count?** Greek capitals also drop breathings, graves and circumflexes, which modern spelling doesn't have. Rule 20 would then have ΑΘΗΝΑ match Ἀθηνᾶ, but the ticket "Read and show foreign names rightly" says that accents other than the acute and the diaeresis still count. So those two don't match, and rule 20 takes the Greek way to be that of modern spelling.
 
 ## What must always hold

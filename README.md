@@ -29,9 +29,11 @@ Give it `-` in place of the file to read standard input. With `--exact`, it also
 Every party needs one `has` line, even for 0, so that a misspelled name is caught. Amounts are in one currency, with no symbol and at most two decimals, and are never negative.
 
 - **Comments.** A `#` that stands alone as a word begins a comment, even in `# 1 Catering has 5`. A line such as `#Sponsor has 5,000` is refused, because a comment needs a space after the `#`. That's not caught if a digit from 0 to 9 comes next, or after the line's first word, since `#1 Catering` and `Suite #B` are names. So `#1st Choice has 5` still counts.
+- **Only a plain `#` begins a comment.** Any other mark, such as `//`, `;` or a full-width `＃`, becomes part of a name. So `//Sponsor has 5,000` makes a party called `//Sponsor`, and `//Sponsor owes Planner 5,000` is paid like any other debt, with no warning.
 - **Forgotten amounts.** A line is refused if all its words after `owes` are a party's name, as `Ann owes Studio 54` is if there's a party called Studio 54. For a real debt of 54 to Studio, write `Ann owes Studio 54.00`.
 - **Apostrophes, quotes and dashes.** In matching and sorting names, ‘ ’ ʼ (U+2018, U+2019, U+02BC) count as `'`, “ ” (U+201C, U+201D) as `"`, and the dashes from U+2010 to U+2014 as `-`. A party is shown as its `has` line spells it. Other look-alikes, such as letters from different alphabets, stay different, and make two parties if each has a `has` line.
 - **Capitals and accents.** In matching and sorting names, case doesn't count. I, İ and ı all count as i, and an acute accent or a diaeresis on a Greek letter doesn't count, so YILDIZ is Yıldız and ΓΙΩΡΓΟΣ is Γιώργος. Other accents do count, so Rene and René are two parties. The price is that Sıla and Sila are one party, as Weiß and Weiss are. If they're really two, add a word to one's name.
+- **One cent can undo a circle.** If Ann and Bo have nothing and owe each other 5,000, both pay in full. If Ann also owes Cy 0.01, nothing at all is paid, since Cy would have to get its share of whatever went round, and there's no cash to pay that from. Debts in both directions aren't set off, so two parties who agree to set theirs off can enter just the difference.
 
 For the file above, it prints:
 

@@ -1143,3 +1143,21 @@ test "Weiß and Weiss are one party, and a copy says others" with scenarios {
     expect run_command("--for Baker -", input: input) == CommandResult { stdout: expected }
   })
 }
+
+test "any mark but a plain # is part of a name, and its line still pays" with scenarios {
+  name = each("//Sponsor", "// Sponsor", "; Sponsor", "＃ Sponsor")
+  with_tool(() => {
+    input = "Planner has 0\n{name} has 5,000\n{name} owes Planner 5,000\n"
+    output = run_command("-", input: input).stdout
+    expect output.contains("Of 5,000.00 owed, 5,000.00 is paid") and output.contains("  {name}  ")
+  })
+}
+
+test "one cent that's owed outside a circle with no cash leaves nothing paid" with scenarios {
+  input = "Ann has 0\nBo has 0\nCy has 0\nAnn owes Bo 5,000\nBo owes Ann 5,000\n"
+  with_tool(() => {
+    expect run_command("-", input: input).stdout.contains("Of 10,000.00 owed, 10,000.00 is paid")
+    expect run_command("-", input: "{input}Ann owes Cy 0.01\n").stdout
+      .contains("Of 10,000.01 owed, 0.00 is paid")
+  })
+}
