@@ -85,6 +85,7 @@ fn read_statements(file: [u8]) -> List<Statement> {
   var statements = List<Statement>(), total = 0
   for index, bytes in lines {
     invariant are_read_from(statements, lines[..index])
+    invariant every earlier in lines[..index] { not looks_commented_out(earlier) }
     invariant every earlier in lines[..index] {
       every key, _ in names { not lacks_amount(earlier, key) }
     }
