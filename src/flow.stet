@@ -269,8 +269,6 @@ fn Flow.lower_error(self, edit cents: [Int]) {
     invariant @is_near(cents) and @balances(cents) and @are_turns(cents, search.turns)
 
     for at in order {
-      invariant @is_near(cents) and @balances(cents) and @are_turns(cents, search.turns)
-
       cycle = search.follow(at) else continue
       spec before = cents
       spec turns = search.turns

@@ -15,7 +15,6 @@ type Percent = Decimal(2)
 pub fn render(plan: Plan, with_exact_shares: Bool) -> Text {
   claim never panics except ["deep recursion", lowest_terms]
 
-  proof totals_fit(plan)
   var sheets: List<Sheet> = [
     payments(plan),
     parties(plan),

@@ -167,7 +167,6 @@ pub fn Search.reverse(edit self, cycle: [Int]) {
   claim are_reversed(old @turns, @turns, cycle)
 
   for step, at in cycle {
-    invariant @heights.size == @reached_by.size and are_arrivals(@turns, @reached_by)
     invariant are_reversed(old @turns, @turns, cycle[..step])
 
     Turn { from, to, change, added_error } = @turns[at]

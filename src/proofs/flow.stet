@@ -172,14 +172,6 @@ proof fn turns_lead_back(
   require every at in walk { 0 <= at < turns.size and turns[at].change != 0 }
   require are_turned(cents, new_cents, turns, walk), are_reversed(turns, new_turns, walk)
   claim flow.are_turns(new_cents, new_turns)
-
-  prove every at, turn in new_turns { flow.is_turn(new_cents, at, turn) } by {
-    prove flow.is_turn(cents, at, turns[at])
-    prove -flow.scale.value() < flow.error(cents, at) < flow.scale.value()
-    prove flow.error(new_cents, at)
-      == flow.error(cents, at)
-        - if walk.has(at) { turns[at].change * flow.scale.value() } else { 0 }
-  }
 }
 
 // Another rounding makes some of the turns. The money climbs no more than before, so those turns
