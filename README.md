@@ -135,7 +135,7 @@ The proofs take Stet's libraries at their word, and suppose that there's enough 
 
 **Reading** (src/statement.stet, src/money.stet, src/reader.stet). If a file is accepted:
 
-- Every line that isn't blank or a comment is counted once, with the names and the amount that it spells. No name has the word `has` or `owes` in it.
+- Every line that isn't blank or a comment is counted once, with the names and the amount that it spells. Taking any U+200E out of those names is only tested. No name has the word `has` or `owes` in it.
 - Each party has exactly the cash of its `has` line. Each debt is the total of the `owes` lines for its debtor and creditor, and no debt is left out or made up.
 - No line begins with a word like `#Sponsor`, which is a `#` and then anything but a digit. No line has just a party's name after `owes`.
 
@@ -182,7 +182,7 @@ Before anything is printed, it's checked once more that each party pays in full 
 ### Only tested
 
 - That a correct file is accepted as a whole and read without a crash, that a mistake is given the right line and message, and that the order of the lines changes nothing.
-- Where a line ends, which characters are spaces, invisible or unusual line breaks, that a name loses just its pasted marks, and which names are the same party, in the file or after `--for`, so also that capitals, and the kind of apostrophe, quote or dash, change nothing. The proofs use the same definitions as the code.
+- Where a line ends, which characters are spaces, invisible or unusual line breaks, and which names are the same party, in the file or after `--for`, so also that capitals, and the kind of apostrophe, quote or dash, change nothing. The proofs use the same definitions as the code.
 - That the rounding finishes without a crash. It starts from a library's minimum-cost flow, which isn't proved not to panic, and its search for less error isn't proved to end. Nor are its sums all proved not to overflow.
 - That the search for the offsets ends, and that no sum or index in it or in finding the steps is out of range. Also that the transfers within a step are in the order of Payments, and that a copy's first four tables keep their rows in order and repeat none.
 - Which characters make a name right-to-left, the marks in a copy's title and in the table of `--exact`, and that a viewer then keeps the cells in order. test/direction.py asks FriBidi that, and is skipped where it isn't installed.
