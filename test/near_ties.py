@@ -3,9 +3,11 @@
 
 An argument says how many times to draw files of each pattern, which is once by default.
 """
+import math
 import os
 import random
 import resource
+import signal
 import subprocess
 import sys
 
@@ -34,20 +36,28 @@ def start(name):
 
 
 def processor_time(run):
+    """It's infinite for a run that was stopped at its limit."""
     _, status, usage = os.wait4(run.pid, 0)
-    assert status == 0, f"{run.args[-1]}: the run was stopped or failed"
+    if os.WIFSIGNALED(status) and os.WTERMSIG(status) == signal.SIGKILL:
+        return math.inf
+    assert status == 0, f"{run.args[-1]}: the run failed"
     return usage.ru_utime + usage.ru_stime
 
 
-def check(names):
+def too_slow(names):
     """Runs the files beside the random one, so that a busy machine slows them all alike."""
     usual, *runs = map(start, [RANDOM, *names])
     allowed = 3 * processor_time(usual)
     for run in runs:
         resource.prlimit(run.pid, resource.RLIMIT_CPU, (int(allowed) + 2,) * 2)
-    for run in runs:
-        seconds = processor_time(run)
-        assert seconds <= allowed, f"{run.args[-1]}: {seconds:.0f} s is over {allowed:.0f} s"
+    return [run.args[-1] for run in runs if processor_time(run) > allowed]
+
+
+def check(names):
+    """One core of a shared machine can be at half another's speed, so a slow file is run again."""
+    slow = too_slow(names)
+    slow = slow and too_slow(slow)
+    assert not slow, f"these took over three times as long as random debts: {slow}"
 
 
 # Whether a debt has the extra cents. A search may be quick on one pattern and slow on another.
