@@ -32,7 +32,9 @@ Every party needs one `has` line, even for 0, so that a misspelled name is caugh
 - **Only a plain `#` begins a comment.** Any other mark, such as `//`, `;` or a full-width `＃`, becomes part of a name. So `//Sponsor has 5,000` makes a party called `//Sponsor`, and `//Sponsor owes Planner 5,000` is paid like any other debt, with no warning.
 - **Forgotten amounts.** A line is refused if all its words after `owes` are a party's name, as `Ann owes Studio 54` is if there's a party called Studio 54. For a real debt of 54 to Studio, write `Ann owes Studio 54.00`.
 - **Apostrophes, quotes and dashes.** In matching and sorting names, ‘ ’ ʼ (U+2018, U+2019, U+02BC) count as `'`, “ ” (U+201C, U+201D) as `"`, and the dashes from U+2010 to U+2014 as `-`. A party is shown as its `has` line spells it. Other look-alikes, such as letters from different alphabets, stay different, and make two parties if each has a `has` line.
-- **Capitals and accents.** In matching and sorting names, case doesn't count. I, İ and ı all count as i, and an acute accent or a diaeresis on a Greek letter doesn't count, so YILDIZ is Yıldız and ΓΙΩΡΓΟΣ is Γιώργος. Other accents do count, so Rene and René are two parties. The price is that Sıla and Sila are one party, as Weiß and Weiss are. If they're really two, add a word to one's name.
+- **Capitals and accents.** In matching and sorting names, case doesn't count. I, İ and ı all count as i, and an acute accent or a diaeresis on a Greek letter doesn't count, so YILDIZ is Yıldız and ΓΙΩΡΓΟΣ is Γιώργος. Other accents do count, so Rene and René are two parties. So do the older Greek accents, so ΑΘΗΝΑ doesn't match Ἀθηνᾶ. The price is that Sıla and Sila are one party, as Weiß and Weiss are. If they're really two, add a word to one's name.
+- **Every line counts.** A note such as `Ann now has 700` makes a party called `Ann now`, and a debt that's pasted twice is owed twice.
+- **A space never separates thousands.** So `Ann owes Hall 2 500` is 500 to Hall 2, if there's such a party.
 - **One cent can undo a circle.** If Ann and Bo have nothing and owe each other 5,000, both pay in full. If Ann also owes Cy 0.01, nothing at all is paid, since Cy would have to get its share of whatever went round, and there's no cash to pay that from. Debts in both directions aren't set off, so two parties who agree to set theirs off can enter just the difference.
 
 For the file above, it prints:
@@ -102,7 +104,7 @@ Wherever the report or a copy shows a right-to-left name, such as a Hebrew or Ar
 
     tmp/main --for "Bakery" examples/wedding.txt
 
-This prints a copy to send to one party, in place of the report. Under the line `Settlement for Bakery`, it has Payments, Parties, Offsets and Transfers, each with only the rows that have that party under From, To or Party. The figures and step numbers are those of the whole report, so two parties' copies agree. It shows nobody else's cash, though a party may be able to guess at it from what it's paid.
+This prints a copy to send to one party, in place of the report. Under the line `Settlement for Bakery`, it has Payments, Parties, Offsets and Transfers, each with only the rows that have that party under From, To or Party. The figures and step numbers are those of the whole report, so two parties' copies agree, and a copy may skip steps. It shows nobody else's cash, though a party may be able to guess at it from what it's paid.
 
 A last table says why the party is paid less than it's owed. The Florist's copy ends with:
 
@@ -114,7 +116,7 @@ A last table says why the party is paid less than it's owed. The Florist's copy 
 It has a row for each short party that owes it more than 0, in the order of Payments. That includes one that's short by less than a cent, even if its payment rounds up to the whole claim.
 
 - **Share paid** is the figure that the whole report gives for that debtor.
-- **Reason** is `short on its own`, or `underpaid by` for a debtor that's dragged down. A copy shows no debt between two other parties, so the only name that can follow is that of the party whose copy it is, and anyone else is `others`. The Florist's copy could say `underpaid by Florist`, `underpaid by Florist and others` or `underpaid by others`. The names are in the whole report, under Underpaid by.
+- **Reason** is `short on its own`, or `underpaid by` for a debtor that's dragged down. A copy shows no debt between two other parties, so the only name that can follow is that of the party whose copy it is, and anyone else is `others`, even if that's one party that the copy names elsewhere. The Florist's copy could say `underpaid by Florist`, `underpaid by Florist and others` or `underpaid by others`. The names are in the whole report, under Underpaid by.
 
 The name after `--for` is matched as names in the file are. `--transfers` beside `--for` changes nothing, and `--exact` beside it is refused.
 
