@@ -1,4 +1,5 @@
-// These tests run the real main on a simulated machine.
+// Runs the real main on a simulated machine. The tests of its command line are here, and the rest
+// are in tests/, with a file for each subject.
 import server/scenarios { CommandResult, run_command }
 
 const wedding: Str = embed "../examples/wedding.txt"
@@ -10,76 +11,42 @@ const eleven_band: Str = embed "../examples/eleven-band.out"
 const eleven_planner: Str = embed "../examples/eleven-planner.out"
 const eleven_florist: Str = embed "../examples/eleven-florist.out"
 
+const whole_outputs = embed "tests/expected/"
+
 fn with_tool(scene: fn()) {
   scenarios.run(main, autostart: false, files: [("wedding.txt", wedding)], scene)
+}
+
+fn run_settle(arguments: Str, input: Str) -> CommandResult {
+  var ended = CommandResult {}
+  with_tool(() => { ended = run_command(arguments, input: input) })
+  ended
+}
+
+// The output of a run that has to exit with 0, and with no message.
+pub fn printed(arguments: Str, input: Str = "") -> Text {
+  ended = run_settle(arguments, input)
+  expect ended.exit_code == 0 and ended.stderr == ""
+  ended.stdout
+}
+
+// The table whose title begins with these words. A test uses it to show the rows that it's about.
+pub fn table_in(output: Str, title: Str) -> Text {
+  found = output.split_text("\n\n").first_where(section => section.starts_with(title))
+  (found else panic("the output has that table")).trim_end()
+}
+
+// The contents of tests/expected/NAME.out, which holds the rest of the output just as exactly.
+pub fn whole_output(name: Str) -> Text {
+  (_, bytes) =
+    whole_outputs.first_where(((file, _)) => file == "{name}.out") else panic("there's such a file")
+  bytes.utf8() else panic("it's text")
 }
 
 test "the wedding is settled from a file or from standard input" with scenarios {
   with_tool(() => {
     expect run_command("wedding.txt") == CommandResult { stdout: wedding_report }
     expect run_command("-", input: wedding) == CommandResult { stdout: wedding_report }
-  })
-}
-
-test "a circle with no cash is paid in full, and nobody is short" with scenarios {
-  input = "Ann has 0\nBo has 0\nAnn owes Bo 100\nBo owes Ann 100\n"
-  expected = """
-    Proposed settlement
-    Of 200.00 owed, 200.00 is paid and 0.00 is not.
-
-    Payments
-      From  To     Owed    Paid  Unpaid
-      Ann   Bo   100.00  100.00    0.00
-      Bo    Ann  100.00  100.00    0.00
-
-    Parties
-      Party  Cash  Receives    Pays   Net  Keeps
-      Ann    0.00    100.00  100.00  0.00   0.00
-      Bo     0.00    100.00  100.00  0.00   0.00
-
-    Short on their own (even if everyone paid them in full)
-      None.
-
-    Dragged down by others (short only because they aren't paid in full)
-      None.
-
-    """
-  with_tool(() => {
-    expect run_command("-", input: input) == CommandResult { stdout: expected }
-  })
-}
-
-test "a party that's short by less than a cent is still listed, below 100%" with scenarios {
-  // Bo gets 999.996 of the 1,000 that it owes, which is rounded up.
-  input = """
-    Ann has 2,499.99
-    Bo has 0
-    Cy has 0
-    Ann owes Bo 1,000
-    Ann owes Cy 1,500
-    Bo owes Cy 1,000
-    Cy owes Bo 0
-    """
-  with_tool(() => {
-    output = run_command("-", input: input).stdout
-    expect output.ends_with("  Bo     1,000.00      99.99%    0.00      2  Ann\n")
-  })
-}
-
-test "--exact adds each short party's share in lowest terms" with scenarios {
-  input = "Ann has 1\nBo has 0\nCy has 0\nDi has 0\nAnn owes Bo 3\nBo owes Cy 2.50\nDi owes Cy 1\n"
-  shares = """
-
-    Exact shares (everyone else pays in full)
-      Party  Fraction of each claim
-      Ann    1/3
-      Bo     2/5
-      Di     0/1
-
-    """
-  with_tool(() => {
-    expect run_command("--exact -", input: input).stdout
-      == run_command("-", input: input).stdout + shares
   })
 }
 
@@ -1150,14 +1117,5 @@ test "any mark but a plain # is part of a name, and its line still pays" with sc
     input = "Planner has 0\n{name} has 5,000\n{name} owes Planner 5,000\n"
     output = run_command("-", input: input).stdout
     expect output.contains("Of 5,000.00 owed, 5,000.00 is paid") and output.contains("  {name}  ")
-  })
-}
-
-test "one cent that's owed outside a circle with no cash leaves nothing paid" with scenarios {
-  input = "Ann has 0\nBo has 0\nCy has 0\nAnn owes Bo 5,000\nBo owes Ann 5,000\n"
-  with_tool(() => {
-    expect run_command("-", input: input).stdout.contains("Of 10,000.00 owed, 10,000.00 is paid")
-    expect run_command("-", input: "{input}Ann owes Cy 0.01\n").stdout
-      .contains("Of 10,000.01 owed, 0.00 is paid")
   })
 }
