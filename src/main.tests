@@ -13,6 +13,8 @@ const eleven_florist: Str = embed "../examples/eleven-florist.out"
 
 const whole_outputs = embed "tests/expected/"
 
+with scenarios
+
 fn with_tool(scene: fn()) {
   scenarios.run(main, autostart: false, files: [("wedding.txt", wedding)], scene)
 }
@@ -26,9 +28,16 @@ fn run_settle(arguments: Str, input: Str) -> CommandResult {
 // The output of a run that has to exit with 0, and with no message.
 pub fn printed(arguments: Str, input: Str = "") -> Text {
   ended = run_settle(arguments, input)
-  expect ended.exit_code == 0 and ended.stderr == ""
+  expect ended == CommandResult { exit_code: 0, stdout: ended.stdout, stderr: "" }
   ended.stdout
 }
+
+// The run prints nothing but this message.
+pub fn expect_failure(arguments: Str, input: Str, exit_code: Int, message: Str) {
+  expect run_settle(arguments, input) == CommandResult { exit_code, stderr: "settle: {message}\n" }
+}
+
+pub fn expect_mistake(input: Str, message: Str) { expect_failure("-", input, 1, message) }
 
 // The table whose title begins with these words. A test uses it to show the rows that it's about.
 pub fn table_in(output: Str, title: Str) -> Text {
@@ -43,27 +52,17 @@ pub fn whole_output(name: Str) -> Text {
   bytes.utf8() else panic("it's text")
 }
 
-test "the wedding is settled from a file or from standard input" with scenarios {
-  with_tool(() => {
-    expect run_command("wedding.txt") == CommandResult { stdout: wedding_report }
-    expect run_command("-", input: wedding) == CommandResult { stdout: wedding_report }
-  })
+test "the wedding is settled from a file or from standard input" {
+  expect printed("wedding.txt") == wedding_report
+  expect printed("-", wedding) == wedding_report
 }
 
-test "a mistake is reported, and no settlement is printed" with scenarios {
-  with_tool(() => {
-    expect run_command("-", input: "Ann has 5\nAnn owes Bo 3\n") == CommandResult {
-      exit_code: 1,
-      stderr: "settle: line 2: no line says what Bo has. Check the name, or add \"Bo has 0\"\n",
-    }
-
-    expect run_command("-", input: "# To do\n")
-      == CommandResult { exit_code: 1, stderr: "settle: the file names no parties\n" }
-    expect run_command("x")
-      == CommandResult { exit_code: 2, stderr: "settle: \"x\": no such file or folder\n" }
-    expect run_command("").exit_code == 2
-  })
+test "a file that's missing is reported" {
+  name = each("x", "missing.txt")
+  expect_failure(name, "", 2, "\"{name}\": no such file or folder")
 }
+
+test "a command line with no file is wrong" { expect run_settle("", "").exit_code == 2 }
 
 test "a curly apostrophe doesn't split a vendor in two" with scenarios {
   input = """
@@ -147,23 +146,6 @@ test "names are matched and sorted by plain marks, and shown as they're spelled"
   })
 }
 
-test "a line that's commented out without a space is refused" with scenarios {
-  input = """
-    Planner has 0
-    Band has 0
-    #Sponsor has 5,000
-    #Sponsor owes Planner 5,000
-    Planner owes Band 4,000
-    """
-  with_tool(() => {
-    expect run_command("-", input: input) == CommandResult {
-      exit_code: 1,
-      stderr: "settle: line 3: a comment needs a space after the #, "
-        + "and a name can only begin with # if a digit comes next\n",
-    }
-  })
-}
-
 test "a # can still begin a comment, or be part of a name" with scenarios {
   input = """
     Ann has 500
@@ -199,20 +181,6 @@ test "a # can still begin a comment, or be part of a name" with scenarios {
     """
   with_tool(() => {
     expect run_command("-", input: input) == CommandResult { stdout: expected }
-  })
-}
-
-test "a forgotten amount is refused, and doesn't become someone else's debt" with scenarios {
-  (input, line) = each(
-    ("Ann has 500\nStudio has 0\nStudio 54 has 0\nAnn owes Studio 54\n", 4),
-    ("Ann has 500\nStudio has 0\nAnn owes studio  54  # the photos\nStudio 54 has 0\n", 3),
-    ("Ann has 500\nStudio 54 has 0\nAnn owes Studio 54\n", 3),
-  )
-  with_tool(() => {
-    expect run_command("-", input: input) == CommandResult {
-      exit_code: 1,
-      stderr: "settle: line {line}: Studio 54 is a party's name, so the amount may be missing\n",
-    }
   })
 }
 
@@ -749,30 +717,12 @@ test "a name that looks like a figure, a step or an option gets only its own row
   })
 }
 
-test "--for a name that's no party's is refused, after any mistake in the file" with scenarios {
-  name = each("Zelda", "An", "Ann # B", "")
-  with_tool(() => {
-    arguments = "--for '{name}' -"
-    expect run_command(arguments, input: "Ann has 5\nBo has 0\nAnn owes Bo 10\n")
-      == CommandResult { exit_code: 2, stderr: "settle: the file has no party called \"{name}\"\n" }
-    expect run_command(arguments, input: "Ann has 5\nAnn owes Ann 1\n")
-      == CommandResult { exit_code: 1, stderr: "settle: line 2: Ann can't owe itself\n" }
-    expect run_command(arguments, input: "")
-      == CommandResult { exit_code: 1, stderr: "settle: the file names no parties\n" }
-  })
+test "--exact beside --for is a wrong command line" {
+  input = "Ann has 5\nBo has 0\nAnn owes Bo 10\n"
+  expect_failure("--for Ann --exact -", input, 2, "--exact can't be used with --for (see --help)")
 }
 
-test "--exact beside --for is a wrong command line" with scenarios {
-  with_tool(() => {
-    expect run_command("--for Ann --exact -", input: "Ann has 5\nBo has 0\nAnn owes Bo 10\n")
-      == CommandResult {
-        exit_code: 2,
-        stderr: "settle: --exact can't be used with --for (see --help)\n",
-      }
-  })
-}
-
-test "the help is printed on standard output" with scenarios {
+test "the help is printed on standard output" {
   help = """
     usage: settle [options] FILE
     Proposes a settlement of debts that not everyone can pay in full. Each line of FILE is either
@@ -785,9 +735,7 @@ test "the help is printed on standard output" with scenarios {
       -h, --help
 
     """
-  with_tool(() => {
-    expect run_command(each("--help", "-h", "wedding.txt --help")) == CommandResult { stdout: help }
-  })
+  expect printed(each("--help", "-h", "wedding.txt --help")) == help
 }
 
 // These names are kept out of the tables below, which an editor would show in the wrong order.

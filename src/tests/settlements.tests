@@ -48,7 +48,6 @@ test "a shortfall drags down one more party in each round" {
     Planner owes Venue 1,100
     Venue owes Band 1,000
     Band owes DJ 1,100
-
     """
   output = printed("--exact -", input)
   expect table_in(output, "Dragged down") == """
