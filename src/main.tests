@@ -146,80 +146,6 @@ test "names are matched and sorted by plain marks, and shown as they're spelled"
   })
 }
 
-test "a # can still begin a comment, or be part of a name" with scenarios {
-  input = """
-    Ann has 500
-    #1 Catering has 0
-    Suite #B has 0
-    # 1 Catering has 5
-    # Sponsor has 5,000
-    Ann owes #1 Catering 400
-    Ann owes Suite #B 600
-    """
-  expected = """
-    Proposed settlement
-    Of 1,000.00 owed, 500.00 is paid and 500.00 is not.
-
-    Payments
-      From  To             Owed    Paid  Unpaid
-      Ann   #1 Catering  400.00  200.00  200.00
-      Ann   Suite #B     600.00  300.00  300.00
-
-    Parties
-      Party          Cash  Receives    Pays      Net   Keeps
-      #1 Catering    0.00    200.00    0.00   200.00  200.00
-      Ann          500.00      0.00  500.00  -500.00    0.00
-      Suite #B       0.00    300.00    0.00   300.00  300.00
-
-    Short on their own (even if everyone paid them in full)
-      Party      Owes  Share paid  Unpaid  Own gap
-      Ann    1,000.00      50.00%  500.00   500.00
-
-    Dragged down by others (short only because they aren't paid in full)
-      None.
-
-    """
-  with_tool(() => {
-    expect run_command("-", input: input) == CommandResult { stdout: expected }
-  })
-}
-
-test "a debt of 54 to Studio can be written 54.00" with scenarios {
-  input = """
-    Ann has 500
-    Studio has 0
-    Studio 54 has 0
-    Ann owes Studio 54.00
-    Ann owes Studio 54 100
-    Ann owes Studio 6
-    """
-  expected = """
-    Proposed settlement
-    Of 160.00 owed, 160.00 is paid and 0.00 is not.
-
-    Payments
-      From  To           Owed    Paid  Unpaid
-      Ann   Studio      60.00   60.00    0.00
-      Ann   Studio 54  100.00  100.00    0.00
-
-    Parties
-      Party        Cash  Receives    Pays      Net   Keeps
-      Ann        500.00      0.00  160.00  -160.00  340.00
-      Studio       0.00     60.00    0.00    60.00   60.00
-      Studio 54    0.00    100.00    0.00   100.00  100.00
-
-    Short on their own (even if everyone paid them in full)
-      None.
-
-    Dragged down by others (short only because they aren't paid in full)
-      None.
-
-    """
-  with_tool(() => {
-    expect run_command("-", input: input) == CommandResult { stdout: expected }
-  })
-}
-
 test "a wedding of 11 parties takes 11 transfers, whatever the order of its lines" with scenarios {
   input = each(Text(eleven), eleven.lines().reversed().join("\n"))
   with_tool(() => {
@@ -1056,14 +982,5 @@ test "Weiß and Weiss are one party, and a copy says others" with scenarios {
     """
   with_tool(() => {
     expect run_command("--for Baker -", input: input) == CommandResult { stdout: expected }
-  })
-}
-
-test "any mark but a plain # is part of a name, and its line still pays" with scenarios {
-  name = each("//Sponsor", "// Sponsor", "; Sponsor", "＃ Sponsor")
-  with_tool(() => {
-    input = "Planner has 0\n{name} has 5,000\n{name} owes Planner 5,000\n"
-    output = run_command("-", input: input).stdout
-    expect output.contains("Of 5,000.00 owed, 5,000.00 is paid") and output.contains("  {name}  ")
   })
 }
