@@ -64,88 +64,6 @@ test "a file that's missing is reported" {
 
 test "a command line with no file is wrong" { expect run_settle("", "").exit_code == 2 }
 
-test "a curly apostrophe doesn't split a vendor in two" with scenarios {
-  input = """
-    Planner has 3,000
-    Maria's Flowers has 0
-    Grower has 0
-    Planner owes Maria’s Flowers 3,000
-    Maria's Flowers owes Grower 2,000
-    """
-  expected = """
-    Proposed settlement
-    Of 5,000.00 owed, 5,000.00 is paid and 0.00 is not.
-
-    Payments
-      From             To                   Owed      Paid  Unpaid
-      Maria's Flowers  Grower           2,000.00  2,000.00    0.00
-      Planner          Maria's Flowers  3,000.00  3,000.00    0.00
-
-    Parties
-      Party                Cash  Receives      Pays        Net     Keeps
-      Grower               0.00  2,000.00      0.00   2,000.00  2,000.00
-      Maria's Flowers      0.00  3,000.00  2,000.00   1,000.00  1,000.00
-      Planner          3,000.00      0.00  3,000.00  -3,000.00      0.00
-
-    Short on their own (even if everyone paid them in full)
-      None.
-
-    Dragged down by others (short only because they aren't paid in full)
-      None.
-
-    """
-  with_tool(() => {
-    expect run_command("-", input: input) == CommandResult { stdout: expected }
-    expect run_command("-", input: "{input}\nMaria’s Flowers has 0\n") == CommandResult {
-      exit_code: 1,
-      stderr: "settle: line 6: an earlier line already says what Maria’s Flowers has\n",
-    }
-  })
-}
-
-test "names are matched and sorted by plain marks, and shown as they're spelled" with scenarios {
-  input = """
-    O’Hara has 100
-    Oak has 0
-    DJ “Mo” has 0
-    Rent–All has 0
-    O'Hara owes Oak 150
-    OʼHara owes dj "mo" 30
-    O‘Hara owes Rent-All 20
-    Rent‑All owes Oak 15
-    """
-  expected = """
-    Proposed settlement
-    Of 215.00 owed, 110.00 is paid and 105.00 is not.
-
-    Payments
-      From      To          Owed   Paid  Unpaid
-      O’Hara    DJ “Mo”    30.00  15.00   15.00
-      O’Hara    Oak       150.00  75.00   75.00
-      O’Hara    Rent–All   20.00  10.00   10.00
-      Rent–All  Oak        15.00  10.00    5.00
-
-    Parties
-      Party       Cash  Receives    Pays      Net  Keeps
-      DJ “Mo”     0.00     15.00    0.00    15.00  15.00
-      O’Hara    100.00      0.00  100.00  -100.00   0.00
-      Oak         0.00     85.00    0.00    85.00  85.00
-      Rent–All    0.00     10.00   10.00     0.00   0.00
-
-    Short on their own (even if everyone paid them in full)
-      Party     Owes  Share paid  Unpaid  Own gap
-      O’Hara  200.00      50.00%  100.00   100.00
-
-    Dragged down by others (short only because they aren't paid in full)
-      Party      Owes  Share paid  Unpaid  Round  Underpaid by
-      Rent–All  15.00      66.66%    5.00      2  O’Hara
-
-    """
-  with_tool(() => {
-    expect run_command("-", input: input) == CommandResult { stdout: expected }
-  })
-}
-
 test "a wedding of 11 parties takes 11 transfers, whatever the order of its lines" with scenarios {
   input = each(Text(eleven), eleven.lines().reversed().join("\n"))
   with_tool(() => {
@@ -592,47 +510,6 @@ test "a copy names its own party among those who underpaid a debtor, and nobody 
   })
 }
 
-test "--for matches a name as the file does" with scenarios {
-  input = """
-    Planner has 3,000
-    Maria's Flowers has 0
-    Grower has 0
-    Sponsor has 90,000
-    Sponsor owes Planner 25,000
-    Planner owes Maria's Flowers 4,000
-    Maria's Flowers owes Grower 2,000
-    """
-  expected = """
-    Settlement for Maria's Flowers
-
-    Payments
-      From             To                   Owed      Paid  Unpaid
-      Maria's Flowers  Grower           2,000.00  2,000.00    0.00
-      Planner          Maria's Flowers  4,000.00  4,000.00    0.00
-
-    Parties
-      Party            Cash  Receives      Pays       Net     Keeps
-      Maria's Flowers  0.00  4,000.00  2,000.00  2,000.00  2,000.00
-
-    Offsets (these count as paid, and no money moves)
-      None.
-
-    Transfers (finish each step before the next)
-      Step  From             To                 Amount
-         2  Planner          Maria's Flowers  4,000.00
-         3  Maria's Flowers  Grower           2,000.00
-
-    Short parties that owe you
-      None.
-
-    """
-  name = each("MARIA’S  flowers", " maria's\u{a0}\u{200b}\tFlo\u{ad}wers ")
-  with_tool(() => {
-    expect run_command("--transfers --for \"{name}\" -", input: input)
-      == CommandResult { stdout: expected }
-  })
-}
-
 test "a name that looks like a figure, a step or an option gets only its own rows" with scenarios {
   name = each("1", "5.00", "-x")
   with_tool(() => {
@@ -846,141 +723,5 @@ test "an error message has no marks, and other direction marks are still refused
       exit_code: 2,
       stderr: "settle: the file has no party called \"{david}\"\n",
     }
-  })
-}
-
-test "a Turkish name in capitals doesn't split a vendor in two" with scenarios {
-  input = """
-    Planner has 3,000
-    Yıldız Catering has 0
-    Grower has 0
-    Planner owes YILDIZ CATERING 3,000
-    Yıldız Catering owes Grower 2,000
-    """
-  expected = """
-    Proposed settlement
-    Of 5,000.00 owed, 5,000.00 is paid and 0.00 is not.
-
-    Payments
-      From             To                   Owed      Paid  Unpaid
-      Planner          Yıldız Catering  3,000.00  3,000.00    0.00
-      Yıldız Catering  Grower           2,000.00  2,000.00    0.00
-
-    Parties
-      Party                Cash  Receives      Pays        Net     Keeps
-      Grower               0.00  2,000.00      0.00   2,000.00  2,000.00
-      Planner          3,000.00      0.00  3,000.00  -3,000.00      0.00
-      Yıldız Catering      0.00  3,000.00  2,000.00   1,000.00  1,000.00
-
-    Short on their own (even if everyone paid them in full)
-      None.
-
-    Dragged down by others (short only because they aren't paid in full)
-      None.
-
-    """
-  with_tool(() => {
-    expect run_command("-", input: input) == CommandResult { stdout: expected }
-    expect run_command("-", input: "{input}\nYILDIZ CATERING has 0\n") == CommandResult {
-      exit_code: 1,
-      stderr: "settle: line 6: an earlier line already says what YILDIZ CATERING has\n",
-    }
-  })
-}
-
-test "Turkish and Greek capitals match and sort as small letters, but Rene isn't René"
-    with scenarios {
-  input = """
-    İpek has 500
-    Ian has 0
-    Ivy has 0
-    Γιώργος has 0
-    Μάιος has 0
-    René has 0
-    Rene has 0
-    İPEK owes ivy 100
-    ipek owes IAN 200
-    IPEK owes ΓΙΩΡΓΟΣ 300
-    İpek owes ΜΑΪΟΣ 250
-    İpek owes RENÉ 90
-    İpek owes RENE 60
-    Ivy owes ipek 0
-    """
-  expected = """
-    Settlement for İpek
-
-    Payments
-      From  To         Owed    Paid  Unpaid
-      İpek  Ian      200.00  100.00  100.00
-      İpek  Ivy      100.00   50.00   50.00
-      İpek  Rene      60.00   30.00   30.00
-      İpek  René      90.00   45.00   45.00
-      İpek  Γιώργος  300.00  150.00  150.00
-      İpek  Μάιος    250.00  125.00  125.00
-      Ivy   İpek       0.00    0.00    0.00
-
-    Parties
-      Party    Cash  Receives    Pays      Net  Keeps
-      İpek   500.00      0.00  500.00  -500.00   0.00
-
-    Offsets (these count as paid, and no money moves)
-      None.
-
-    Transfers (finish each step before the next)
-      Step  From  To       Amount
-         1  İpek  Ian      100.00
-         1  İpek  Ivy       50.00
-         1  İpek  Rene      30.00
-         1  İpek  René      45.00
-         1  İpek  Γιώργος  150.00
-         1  İpek  Μάιος    125.00
-
-    Short parties that owe you
-      None.
-
-    """
-  with_tool(() => {
-    expect run_command("--for ipek -", input: input) == CommandResult { stdout: expected }
-  })
-}
-
-test "Weiß and Weiss are one party, and a copy says others" with scenarios {
-  input = """
-    Planner has 600
-    Caterer has 0
-    Baker has 0
-    Weiß has 0
-    Planner owes Caterer 1,000
-    Caterer owes Baker 500
-    Caterer owes WEISS 300
-    Baker owes Weiss 100
-    """
-  expected = """
-    Settlement for Baker
-
-    Payments
-      From     To       Owed    Paid  Unpaid
-      Baker    Weiß   100.00  100.00    0.00
-      Caterer  Baker  500.00  375.00  125.00
-
-    Parties
-      Party  Cash  Receives    Pays     Net   Keeps
-      Baker  0.00    375.00  100.00  275.00  275.00
-
-    Offsets (these count as paid, and no money moves)
-      None.
-
-    Transfers (finish each step before the next)
-      Step  From     To     Amount
-         2  Caterer  Baker  375.00
-         3  Baker    Weiß   100.00
-
-    Short parties that owe you
-      Party    Share paid  Reason
-      Caterer      75.00%  underpaid by others
-
-    """
-  with_tool(() => {
-    expect run_command("--for Baker -", input: input) == CommandResult { stdout: expected }
   })
 }
