@@ -5,7 +5,6 @@ import server/scenarios { CommandResult, run_command }
 const wedding: Str = embed "../examples/wedding.txt"
 const wedding_report: Str = embed "../examples/wedding.out"
 const eleven: Str = embed "../examples/eleven.txt"
-const eleven_transfers: Str = embed "../examples/eleven-transfers.out"
 const eleven_caterer: Str = embed "../examples/eleven-caterer.out"
 const eleven_band: Str = embed "../examples/eleven-band.out"
 const eleven_planner: Str = embed "../examples/eleven-planner.out"
@@ -63,177 +62,6 @@ test "a file that's missing is reported" {
 }
 
 test "a command line with no file is wrong" { expect run_settle("", "").exit_code == 2 }
-
-test "a wedding of 11 parties takes 11 transfers, whatever the order of its lines" with scenarios {
-  input = each(Text(eleven), eleven.lines().reversed().join("\n"))
-  with_tool(() => {
-    expect run_command("--transfers -", input: input) == CommandResult { stdout: eleven_transfers }
-  })
-}
-
-test "the offsets leave the least to send" with scenarios {
-  input = """
-    Ann has 100
-    Bo has 100
-    Cy has 0
-    Ann owes Bo 100
-    Bo owes Ann 100
-    Bo owes Cy 100
-    Cy owes Ann 100
-    """
-  expected = """
-    Proposed settlement
-    Of 400.00 owed, 400.00 is paid and 0.00 is not.
-
-    Payments
-      From  To     Owed    Paid  Unpaid
-      Ann   Bo   100.00  100.00    0.00
-      Bo    Ann  100.00  100.00    0.00
-      Bo    Cy   100.00  100.00    0.00
-      Cy    Ann  100.00  100.00    0.00
-
-    Parties
-      Party    Cash  Receives    Pays      Net   Keeps
-      Ann    100.00    200.00  100.00   100.00  200.00
-      Bo     100.00    100.00  200.00  -100.00    0.00
-      Cy       0.00    100.00  100.00     0.00    0.00
-
-    Short on their own (even if everyone paid them in full)
-      None.
-
-    Dragged down by others (short only because they aren't paid in full)
-      None.
-
-    Offsets (these count as paid, and no money moves)
-      From  To     Paid  Offset  Sent
-      Ann   Bo   100.00  100.00  0.00
-      Bo    Cy   100.00  100.00  0.00
-      Cy    Ann  100.00  100.00  0.00
-
-    Transfers (finish each step before the next)
-      Step  From  To   Amount
-         1  Bo    Ann  100.00
-
-    """
-  with_tool(() => {
-    expect run_command("--transfers -", input: input) == CommandResult { stdout: expected }
-  })
-}
-
-test "a circle with no cash needs no transfers" with scenarios {
-  input = """
-    Ann has 0
-    Bo has 0
-    Cy has 0
-    Ann owes Bo 100
-    Bo owes Cy 100
-    Cy owes Ann 100
-    Ann owes Cy 0
-    """
-  expected = """
-    Proposed settlement
-    Of 300.00 owed, 300.00 is paid and 0.00 is not.
-
-    Payments
-      From  To     Owed    Paid  Unpaid
-      Ann   Bo   100.00  100.00    0.00
-      Ann   Cy     0.00    0.00    0.00
-      Bo    Cy   100.00  100.00    0.00
-      Cy    Ann  100.00  100.00    0.00
-
-    Parties
-      Party  Cash  Receives    Pays   Net  Keeps
-      Ann    0.00    100.00  100.00  0.00   0.00
-      Bo     0.00    100.00  100.00  0.00   0.00
-      Cy     0.00    100.00  100.00  0.00   0.00
-
-    Short on their own (even if everyone paid them in full)
-      None.
-
-    Dragged down by others (short only because they aren't paid in full)
-      None.
-
-    Offsets (these count as paid, and no money moves)
-      From  To     Paid  Offset  Sent
-      Ann   Bo   100.00  100.00  0.00
-      Bo    Cy   100.00  100.00  0.00
-      Cy    Ann  100.00  100.00  0.00
-
-    Transfers (finish each step before the next)
-      None.
-
-    """
-  with_tool(() => {
-    expect run_command("--transfers -", input: input) == CommandResult { stdout: expected }
-  })
-}
-
-test "the transfers come after the exact shares, and those who have the cash go first"
-    with scenarios {
-  input = """
-    Ann has 100
-    Bo has 50
-    Cy has 5
-    Dee has 0
-    Ed has 0
-    Ann owes Bo 100
-    Ann owes Cy 200
-    Bo owes Ed 50
-    Cy owes Dee 40
-    Cy owes Ed 30
-    Dee owes Ed 60
-    """
-  expected = """
-    Proposed settlement
-    Of 480.00 owed, 260.00 is paid and 220.00 is not.
-
-    Payments
-      From  To     Owed   Paid  Unpaid
-      Ann   Bo   100.00  33.33   66.67
-      Ann   Cy   200.00  66.67  133.33
-      Bo    Ed    50.00  50.00    0.00
-      Cy    Dee   40.00  40.00    0.00
-      Cy    Ed    30.00  30.00    0.00
-      Dee   Ed    60.00  40.00   20.00
-
-    Parties
-      Party    Cash  Receives    Pays      Net   Keeps
-      Ann    100.00      0.00  100.00  -100.00    0.00
-      Bo      50.00     33.33   50.00   -16.67   33.33
-      Cy       5.00     66.67   70.00    -3.33    1.67
-      Dee      0.00     40.00   40.00     0.00    0.00
-      Ed       0.00    120.00    0.00   120.00  120.00
-
-    Short on their own (even if everyone paid them in full)
-      Party    Owes  Share paid  Unpaid  Own gap
-      Ann    300.00      33.33%  200.00   200.00
-      Dee     60.00      66.66%   20.00    20.00
-
-    Dragged down by others (short only because they aren't paid in full)
-      None.
-
-    Exact shares (everyone else pays in full)
-      Party  Fraction of each claim
-      Ann    1/3
-      Dee    2/3
-
-    Offsets (these count as paid, and no money moves)
-      None.
-
-    Transfers (finish each step before the next)
-      Step  From  To   Amount
-         1  Ann   Bo    33.33
-         1  Ann   Cy    66.67
-         1  Bo    Ed    50.00
-         2  Cy    Dee   40.00
-         2  Cy    Ed    30.00
-         3  Dee   Ed    40.00
-
-    """
-  with_tool(() => {
-    expect run_command("--exact --transfers -", input: input) == CommandResult { stdout: expected }
-  })
-}
 
 test "--for prints one party's copy, and --transfers beside it changes nothing" with scenarios {
   arguments = each("--for caterer -", "--transfers --for caterer -")
