@@ -190,4 +190,4 @@ Before anything is printed, it's checked once more that each party pays in full 
 - Which characters make a name right-to-left, the marks in a copy's title and in the table of `--exact`, and that a viewer then keeps the cells in order. test/direction.py asks FriBidi that, and is skipped where it isn't installed.
 - The titles and headings, lining the cells up, which tables and columns are printed, the fractions of `--exact`, the command line and its help, and getting the file's bytes.
 
-The tests compare small events with a slow model, which tries every set of short parties, every way to round and every circle that could send less, and read each cell back from the report. test/large.py solves large ones again with Python's fractions, round by round. It checks every cell, that the settlement pays the most, and that the rounding has the least error. It also makes the transfers step by step, checks that no less could be sent, and compares a party's copy with the report, for up to 200 parties who all owe each other. test/near_ties.py checks that nearly equal debts among 200 take at most three times as long as random ones.
+The tests compare small events with a slow model, which tries every set of short parties, every way to round and every circle that could send less, and read each cell back from the report. test/large.py solves large ones again with Python's fractions, round by round. It checks every cell, that the settlement pays the most, and that the rounding has the least error. It also makes the transfers step by step, checks that no less could be sent, and compares a party's copy with the report, for up to 200 parties who all owe each other. test/nearly_equal.py checks that nearly equal debts among 200 take at most three times as long as random ones.

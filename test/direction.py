@@ -5,9 +5,10 @@ import ctypes.util
 import os
 import random
 import re
-import subprocess
 import sys
 import unicodedata
+
+from program import printed
 
 library = ctypes.util.find_library("fribidi")
 if not library:
@@ -51,14 +52,10 @@ def check_event(rng, groups):
         characters.insert(rng.randrange(len(characters) + 1), str(number))  # No two names match.
         names.append(rng.choice(["", " "]).join(characters))
 
-    lines = [f"{name} has {rng.randrange(500)}" for name in names]
-    lines += [f"{a} owes {b} {rng.randrange(2000)}.00" for a in names for b in names if a != b]
+    cash = {name: 100 * rng.randrange(500) for name in names}
+    debts = {(a, b): 100 * rng.randrange(2000) for a in names for b in names if a != b}
     for options in ["--exact", "--transfers"], ["--for", names[0]]:
-        output = subprocess.run(
-            [os.environ["PROGRAM"], *options, "-"],
-            input="\n".join(lines), stdout=subprocess.PIPE, encoding="utf-8", check=True,
-        ).stdout
-        for line in filter(None, output.split("\n")):
+        for line in filter(None, printed(cash, debts, *options).split("\n")):
             check_line(line)
 
 

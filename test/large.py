@@ -2,18 +2,14 @@
 """Runs the built program on large books, and checks what it prints with Python's fractions."""
 import itertools
 import math
-import os
 import random
 import re
-import subprocess
 import sys
 from fractions import Fraction
 
+from program import printed, show
+
 sys.set_int_max_str_digits(0)
-
-
-def show(cents):
-    return f"{'-' if cents < 0 else ''}{abs(cents) // 100:,}.{abs(cents) % 100:02}"
 
 
 def read(amount):
@@ -22,13 +18,7 @@ def read(amount):
 
 def settle(cash, debts, *options):
     """Returns the line above the tables that the program prints, and the rows of each table."""
-    lines = [f"{party} has {show(cents)}" for party, cents in cash.items()]
-    lines += [f"{a} owes {b} {show(cents)}" for (a, b), cents in debts.items()]
-    output = subprocess.run(
-        [os.environ["PROGRAM"], *options, "-"],
-        input="\n".join(lines), stdout=subprocess.PIPE, text=True, check=True,
-    ).stdout
-    summary, *tables = output.split("\n\n")
+    summary, *tables = printed(cash, debts, *options).split("\n\n")
     return summary.splitlines()[-1], *(
         [re.split(r"  +", row.strip()) for row in table.splitlines()[2:]] for table in tables
     )
@@ -165,22 +155,22 @@ def check_copy(cash, debts, party, tables, on_their_own, dragged_down):
     assert settle(cash, debts, "--for", party) == (f"Settlement for {party}", *own_rows)
 
 
-def check_transfers_and_copy(cash, debts):
-    """This is for a book that's too large to solve again in Python."""
-    _, *tables = settle(cash, debts, "--transfers")
-    payments, parties, on_their_own, dragged_down, offsets, transfers = tables
+def check_transfers_and_copy(cash, debts, *options):
+    """Returns the summary and the tables. This doesn't solve the book, so it suits a large one."""
+    summary, *tables = settle(cash, debts, *options, "--transfers")
+    payments, parties, on_their_own, dragged_down, *_, offsets, transfers = tables
+    assert len(tables) == 6 + ("--exact" in options)
     check_transfers(cash, payments, parties, offsets, transfers)
     copied = [payments, parties, offsets, transfers]
     check_copy(cash, debts, parties[1][0], copied, on_their_own, dragged_down)
+    return summary, *tables
 
 
 def check(cash, debts):
-    summary, *tables = settle(cash, debts, "--exact", "--transfers")
-    payments, parties, on_their_own, dragged_down, fractions, offsets, transfers = tables
-    assert settle(cash, debts, "--exact") == (summary, *tables[:5])
-    check_transfers(cash, payments, parties, offsets, transfers)
-    copied = [payments, parties, offsets, transfers]
-    check_copy(cash, debts, parties[1][0], copied, on_their_own, dragged_down)
+    """Also solves the book again, and checks every cell of the report."""
+    summary, *tables, _offsets, _transfers = check_transfers_and_copy(cash, debts, "--exact")
+    assert settle(cash, debts, "--exact") == (summary, *tables)
+    payments, parties, on_their_own, dragged_down, fractions = tables
 
     shares, rounds = play_rounds(cash, debts)
     short = sorted(rounds)

@@ -11,28 +11,22 @@ import signal
 import subprocess
 import sys
 
+from program import book_text, start
+
 SIZE = 200
 rng = random.Random(1)
 
 
 def write(name, debt, cash=0, first_debtor=0):
     """Everyone from the first debtor on owes everyone else `debt(debtor, creditor)` cents."""
-    def show(cents):
-        return f"{cents // 100}.{cents % 100:02}"
-
+    parties = [f"P{n:03}" for n in range(SIZE)]
+    debts = {
+        (parties[a], parties[b]): debt(a, b)
+        for a in range(first_debtor, SIZE) for b in range(SIZE) if a != b
+    }
     with open(name, "w") as file:
-        file.writelines(f"P{a:03} has {show(cash)}\n" for a in range(SIZE))
-        file.writelines(
-            f"P{a:03} owes P{b:03} {show(debt(a, b))}\n"
-            for a in range(first_debtor, SIZE) for b in range(SIZE) if a != b
-        )
+        file.write(book_text(dict.fromkeys(parties, cash), debts))
     return name
-
-
-def start(name):
-    return subprocess.Popen(
-        [os.environ["PROGRAM"], "--exact", "--transfers", name], stdout=subprocess.DEVNULL
-    )
 
 
 def processor_time(run):
@@ -46,7 +40,10 @@ def processor_time(run):
 
 def too_slow(names):
     """Runs the files beside the random one, so that a busy machine slows them all alike."""
-    usual, *runs = map(start, [RANDOM, *names])
+    usual, *runs = [
+        start("--exact", "--transfers", name, stdout=subprocess.DEVNULL)
+        for name in [RANDOM, *names]
+    ]
     allowed = 3 * processor_time(usual)
     for run in runs:
         resource.prlimit(run.pid, resource.RLIMIT_CPU, (int(allowed) + 2,) * 2)
