@@ -137,7 +137,7 @@ The proofs take Stet's libraries at their word, and suppose that there's enough 
 
 **Reading** (src/statement.stet, src/money.stet, src/reader.stet). If a file is accepted:
 
-- Every line that isn't blank or a comment is counted once, with the names and the amount that it spells. Taking any U+200E out of those names is only tested. No name has the word `has` or `owes` in it.
+- Every line that isn't blank or a comment is counted once, with the names and the amount that it spells. Any U+200E is left out of them. No name has the word `has` or `owes` in it.
 - Each party has exactly the cash of its `has` line. Each debt is the total of the `owes` lines for its debtor and creditor, and no debt is left out or made up.
 - No line begins with a word like `#Sponsor`, which is a `#` and then anything but a digit. No line has just a party's name after `owes`.
 

@@ -22,9 +22,6 @@ pub fn mark(name: Str) -> Text {
   "{left_to_right_mark}{name}{left_to_right_mark}"
 }
 
-// What's pasted from a report has its marks in it, and they'd pile up if they were kept.
-pub fn unmark(text: Str) -> Text { text.replace("{left_to_right_mark}", "") }
-
 fn is_right_to_left(c: Char) -> Bool {
   Int(c) is 0x590..=0x8ff | 0xfb1d..=0xfdff | 0xfe70..=0xfefc | 0x10800..=0x10fff
     | 0x1e800..=0x1efff

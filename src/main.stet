@@ -7,7 +7,6 @@ import io
 import system
 import tasks
 import ./book { Book }
-import ./direction { unmark }
 import ./plan
 import ./reader
 import ./report
@@ -47,7 +46,7 @@ fn main() -> u8 {
       and arranged.plan.exact.book == book
       and last cli.read<Options> returned asked
       and asked.party is some(name)
-      and reader.find_party(book.parties, name.text()) == party
+      and reader.find_party(book.parties, name.text()) returns party
   }
 
   claim result != 0
@@ -69,7 +68,7 @@ fn main() -> u8 {
   claim Console.print never called and tasks.Exit.quit never called
 
   // A book with parties in it is never refused, unless --for names none of them.
-  claim reader.find_party returned none
+  claim reader.find_party failed _
     or if last reader.read_book returned book and not book.parties.is_empty() {
       result == 0 or result == lost_output
     }
@@ -81,7 +80,7 @@ fn main() -> u8 {
       and asked.party?.text() == name
   }
 
-  claim if reader.find_party returned none { result == no_such_party and io.printed() == "".bytes }
+  claim if reader.find_party failed _ { result == no_such_party and io.printed() == "".bytes }
 
   // The report is asked for the exact shares just when the command line has --exact.
   claim before report.render(_, with_exact_shares) {
@@ -115,8 +114,10 @@ fn main() -> u8 {
 fn print_copy(take book: Book, name: Str) -> u8 {
   proved require every party in 0..book.parties.size { book.has_a_name_of_its_own(party) }
 
-  party = reader.find_party(book.parties, name)
-    else return stop(no_such_party, "the file has no party called \"{unmark(name)}\"")
+  party = reader.find_party(book.parties, name) catch unknown {
+    return stop(no_such_party, "the file has no party called \"{unknown.name}\"")
+  }
+
   print(report.render_copy(schedule.arrange(plan.propose(settlement.settle(book))), party))
 }
 

@@ -1,7 +1,7 @@
 // Reads the planner's file, in which each line is `NAME has AMOUNT` or `NAME owes NAME AMOUNT`.
 import ./book { Book, Cents, Debt, Party }
 import ./problem { Problem }
-import ./spelling { key_of, visible_words }
+import ./spelling { key_of, unmark, visible_words }
 import ./statement {
   Statement, is_blank, lacks_amount, looks_commented_out, party_given_cash, read_statement,
 }
@@ -36,15 +36,21 @@ pub fn read_book(file: [u8]) -> Book {
   Book { parties, debts }
 }
 
+pub data NoSuchParty { name: Text }
+
 // Matches a name from outside the file as one in it is. A # doesn't begin a comment here, or
 // "Suite # B" would be taken for Suite.
-pub fn find_party(parties: [Party], name: Str) -> Size? {
-  spec wanted = key_of_name(name)
-  claim if result is some(at) { at < parties.size and key_of(parties[at].name) == wanted }
-  claim (result is none) == every party in parties { key_of(party.name) != wanted }
+pub fn find_party(parties: [Party], typed: Str) -> Size {
+  spec wanted = key_of_name(unmark(typed))
+  claim if succeeds {
+    result < parties.size and key_of(parties[result].name) == wanted
+  }
 
+  claim fails == every party in parties { key_of(party.name) != wanted }
+
+  name = unmark(typed)
   key = key_of_name(name)
-  parties.find_where(party => key_of(party.name) == key)
+  parties.find_where(party => key_of(party.name) == key) else fail NoSuchParty { name }
 }
 
 fn key_of_name(name: Str) -> Text { key_of(visible_words(name).join(" ")) }

@@ -3,15 +3,19 @@
 import unicode
 import ./direction { left_to_right_mark }
 
+// What's pasted from a report has its marks in it, and they'd pile up if they were kept. They're
+// dropped as text comes in, so no other rule has to allow for them.
+pub fn unmark(typed: Str) -> Text { typed.replace("{left_to_right_mark}", "") }
+
 pub fn visible(text: Str) -> Text {
   if text.bytes.is_ascii() { return text }  // Most words are, and none of ASCII is invisible.
   unicode.split_where(text, is_invisible).join("")
 }
 
-fn is_invisible(c: Char) -> Bool { unicode.is_default_ignorable(c) and not is_refused(c) }
-
-// Control characters, and marks that change the direction of text, apart from the report's own.
-pub fn is_refused(c: Char) -> Bool { c.is_unsafe_to_print() and c != left_to_right_mark }
+// A mark that changes the direction of text isn't ignored, since it changes how the rest looks.
+fn is_invisible(c: Char) -> Bool {
+  unicode.is_default_ignorable(c) and not c.is_unsafe_to_print()
+}
 
 pub fn visible_words(text: Str) -> List<Str> {
   unicode.words(text).filter(word => visible(word) != "")

@@ -1,22 +1,21 @@
 // One line of the planner's file, which is `NAME has AMOUNT` or `NAME owes NAME AMOUNT`.
 import unicode
 import ./book { Cents }
-import ./direction { unmark }
 import ./money
 import ./problem { Problem }
-import ./spelling { is_refused, key_of, visible, visible_words }
+import ./spelling { key_of, unmark, visible, visible_words }
 
 // A line with no creditor gives a party's cash.
 pub data Statement { line: Int, party: Text, creditor: Text?, amount: Cents }
 
 // The line has nothing but spaces and a comment.
 pub spec fn is_blank(bytes: [u8]) -> Bool {
-  bytes.utf8() is some(text) and is_one_line(text) and words_of(text).is_empty()
+  text_of(bytes) is some(text) and is_one_line(text) and words_of(text).is_empty()
 }
 
 // The first word is a # and more, which looks like a comment unless it's a number, such as #1.
 pub spec fn looks_commented_out(bytes: [u8]) -> Bool {
-  bytes.utf8() is some(text)
+  text_of(bytes) is some(text)
     and words_of(text).first() is some(word)
     and visible(word).bytes is ['#', next, ..]
     and next is not '0'..='9'
@@ -24,13 +23,13 @@ pub spec fn looks_commented_out(bytes: [u8]) -> Bool {
 
 // All the words after `owes` make up the name that has this key, which leaves none for an amount.
 pub spec fn lacks_amount(bytes: [u8], key: Str) -> Bool {
-  bytes.utf8() is some(text) and any verb, word in words_of(text) {
+  text_of(bytes) is some(text) and any verb, word in words_of(text) {
     visible(word) == "owes" and key_of_words(words_of(text)[verb + 1..]) == key
   }
 }
 
 pub spec fn Statement.is_written_in(self, bytes: [u8]) -> Bool {
-  bytes.utf8() is some(text) and is_one_line(text) and @is_spelled_by(words_of(text))
+  text_of(bytes) is some(text) and is_one_line(text) and @is_spelled_by(words_of(text))
 }
 
 // Every word is part of a name, or is the verb or the amount.
@@ -51,8 +50,8 @@ spec fn Statement.is_spelled_by(self, words: [Str]) -> Bool {
 
 // No name has a verb or a control character in it.
 spec fn has_plain_names(bytes: [u8]) -> Bool {
-  bytes.utf8() is some(text) and every at, word in words_of(text) {
-    not word.chars.any(c => c.is_unsafe_to_print() and c != '\u{200e}')
+  text_of(bytes) is some(text) and every at, word in words_of(text) {
+    not word.chars.any(c => c.is_unsafe_to_print())
       and if visible(word) == "has" or visible(word) == "owes" {
         every earlier in words_of(text)[..at] {
           visible(earlier) != "has" and visible(earlier) != "owes"
@@ -67,7 +66,8 @@ pub fn party_given_cash(bytes: [u8]) -> Text? {
     if written.is_written_in(bytes) and written.creditor is none { result == written.party }
   }
 
-  words = words_of(try bytes.utf8())
+  text = try text_of(bytes)
+  words = words_of(text)
   verb = words.size - 2
   if verb < 1 or visible(words[verb]) != "has" { return none }
   name_of(words[..verb])
@@ -99,12 +99,12 @@ pub fn read_statement(line: Int, bytes: [u8], names: Map<Text, Text>) -> Stateme
     }
   }
 
-  text = bytes.utf8() else fail Problem.not_utf8
+  text = text_of(bytes) else fail Problem.not_utf8
   if not is_one_line(text) { fail Problem.unusual_line_break }
 
   var words = words_of(text)
   if words.first() is some(first) and is_unspaced_comment(first) { fail Problem.unspaced_comment }
-  if words.any(word => word.chars.any(is_refused)) { fail Problem.control_character }
+  if words.any(has_control_character) { fail Problem.control_character }
 
   if words.find_where(is_verb) is some(at)
       and visible(words[at]) == "owes"
@@ -123,13 +123,20 @@ pub fn read_statement(line: Int, bytes: [u8], names: Map<Text, Text>) -> Stateme
 
   amount = money.parse(visible(last)) catch e {
     match e {
-      :malformed => fail Problem.bad_amount(unmark(last))
+      :malformed => fail Problem.bad_amount(last)
       :too_large => fail Problem.too_much_money
     }
   }
 
   creditor: Text? = if is_debt { name_of(object) } else { none }
   Statement { line, party: name_of(subject), creditor, amount }
+}
+
+// A line's text, without any marks that were pasted into it. It's none if the line isn't UTF-8.
+fn text_of(bytes: [u8]) -> Text? {
+  claim result == bytes.utf8()?.replace("\u{200e}", "")
+
+  unmark(try bytes.utf8())
 }
 
 // Some editors begin a new line at these characters and others don't, so there's no telling whether
@@ -150,11 +157,14 @@ fn words_of(text: Str) -> List<Str> {
   words
 }
 
+// That includes a mark that changes the direction of text.
+fn has_control_character(word: Str) -> Bool { word.chars.any(c => c.is_unsafe_to_print()) }
+
 fn is_unspaced_comment(word: Str) -> Bool {
   visible(word).strip_prefix("#")?.get(0) is some(next) and not next.is_digit()
 }
 
-fn name_of(words: [Str]) -> Text { unmark(words.join(" ")) }
+fn name_of(words: [Str]) -> Text { words.join(" ") }
 
 fn key_of_words(words: [Str]) -> Text { key_of(words.join(" ")) }
 
