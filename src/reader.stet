@@ -1,7 +1,7 @@
 // Reads the planner's file, in which each line is `NAME has AMOUNT` or `NAME owes NAME AMOUNT`.
 import ./book { Book, Cents, Debt, Party }
 import ./problem { Problem }
-import ./spelling { key_of, unmark, visible_words }
+import ./spelling { key_of, name_of, unmark, visible_words }
 import ./statement {
   Statement, is_blank, lacks_amount, looks_commented_out, party_given_cash, read_statement,
 }
@@ -41,7 +41,7 @@ pub data NoSuchParty { name: Text }
 // Matches a name from outside the file as one in it is. A # doesn't begin a comment here, or
 // "Suite # B" would be taken for Suite.
 pub fn find_party(parties: [Party], typed: Str) -> Size {
-  spec wanted = key_of_name(unmark(typed))
+  spec wanted = key_of(name_of(visible_words(unmark(typed))))
   claim if succeeds {
     result < parties.size and key_of(parties[result].name) == wanted
   }
@@ -49,11 +49,9 @@ pub fn find_party(parties: [Party], typed: Str) -> Size {
   claim fails == every party in parties { key_of(party.name) != wanted }
 
   name = unmark(typed)
-  key = key_of_name(name)
+  key = key_of(name_of(visible_words(name)))
   parties.find_where(party => key_of(party.name) == key) else fail NoSuchParty { name }
 }
-
-fn key_of_name(name: Str) -> Text { key_of(visible_words(name).join(" ")) }
 
 // Each line is either blank, or is read as one statement that says what the line does.
 spec fn are_read_from(statements: [Statement], lines: [[u8]]) -> Bool {

@@ -1,5 +1,9 @@
-// Text as the planner sees it. What's pasted from a page or a message may have invisible characters
-// in it, such as a zero-width space, and they mustn't change what it means.
+// How names are read and matched. What's typed, in the file or after --for, goes through these:
+//
+// - `unmark` drops the marks that were pasted from a report.
+// - `visible_words` splits it into words.
+// - `name_of` joins a name's words. That's how the name is shown.
+// - `key_of` gives what the name is matched and sorted by.
 import unicode
 import ./direction { left_to_right_mark }
 
@@ -7,6 +11,8 @@ import ./direction { left_to_right_mark }
 // dropped as text comes in, so no other rule has to allow for them.
 pub fn unmark(typed: Str) -> Text { typed.replace("{left_to_right_mark}", "") }
 
+// Text as the planner sees it. What's pasted from a page or a message may have invisible characters
+// in it, such as a zero-width space, and they mustn't change what it means.
 pub fn visible(text: Str) -> Text {
   if text.bytes.is_ascii() { return text }  // Most words are, and none of ASCII is invisible.
   unicode.split_where(text, is_invisible).join("")
@@ -17,9 +23,12 @@ fn is_invisible(c: Char) -> Bool {
   unicode.is_default_ignorable(c) and not c.is_unsafe_to_print()
 }
 
+// A word keeps its invisible characters, since some shape the letters of a name.
 pub fn visible_words(text: Str) -> List<Str> {
   unicode.words(text).filter(word => visible(word) != "")
 }
+
+pub fn name_of(words: [Str]) -> Text { words.join(" ") }
 
 // Two names are the same party if they have the same key.
 pub fn key_of(name: Str) -> Text {
@@ -29,8 +38,9 @@ pub fn key_of(name: Str) -> Text {
 
   var plain = "", letter = ' '
   for c in unicode.nfd(caseless).chars {
-    if not is_accent(c) { letter = plain_form(c) }
-    if not is_ignored_on(letter, c) { plain.push_char(plain_form(c)) }
+    plain_form = plain_punctuation(plain_letter(c))
+    if not is_accent(c) { letter = plain_form }
+    if not is_ignored_on(letter, c) { plain.push_char(plain_form) }
   }
 
   unicode.name_key(plain)
@@ -49,14 +59,17 @@ fn is_ignored_on(letter: Char, accent: Char) -> Bool {
   }
 }
 
-// Phones and word processors put in curly marks and other dashes as one types. The Turkish ı has
-// the same capital as i usually does.
-fn plain_form(c: Char) -> Char {
+// The Turkish ı has the same capital as i usually does.
+fn plain_letter(c: Char) -> Char {
+  if c == 'ı' { 'i' } else { c }
+}
+
+// Phones and word processors put in curly marks and other dashes as one types.
+fn plain_punctuation(c: Char) -> Char {
   match c {
     '\u{2018}' | '\u{2019}' | '\u{2bc}' => '\''
     '\u{201c}' | '\u{201d}' => '"'
     '\u{2010}'..='\u{2014}' => '-'
-    'ı' => 'i'
     else => c
   }
 }

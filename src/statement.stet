@@ -3,7 +3,7 @@ import unicode
 import ./book { Cents }
 import ./money
 import ./problem { Problem }
-import ./spelling { key_of, unmark, visible, visible_words }
+import ./spelling { key_of, name_of, unmark, visible, visible_words }
 
 // A line with no creditor gives a party's cash.
 pub data Statement { line: Int, party: Text, creditor: Text?, amount: Cents }
@@ -24,7 +24,7 @@ pub spec fn looks_commented_out(bytes: [u8]) -> Bool {
 // All the words after `owes` make up the name that has this key, which leaves none for an amount.
 pub spec fn lacks_amount(bytes: [u8], key: Str) -> Bool {
   text_of(bytes) is some(text) and any verb, word in words_of(text) {
-    visible(word) == "owes" and key_of_words(words_of(text)[verb + 1..]) == key
+    visible(word) == "owes" and key_of(name_of(words_of(text)[verb + 1..])) == key
   }
 }
 
@@ -108,7 +108,7 @@ pub fn read_statement(line: Int, bytes: [u8], names: Map<Text, Text>) -> Stateme
 
   if words.find_where(is_verb) is some(at)
       and visible(words[at]) == "owes"
-      and names.get(key_of_words(words[at + 1..])) is some(name) {
+      and names.get(key_of(name_of(words[at + 1..]))) is some(name) {
     fail Problem.missing_amount(name)
   }
 
@@ -146,7 +146,7 @@ fn is_one_line(text: Str) -> Bool {
 }
 
 // The words before any comment. A # has to stand alone to begin one, or the debts of "#1 Catering"
-// would be skipped. A word keeps its invisible characters, since some shape the letters of a name.
+// would be skipped.
 fn words_of(text: Str) -> List<Str> {
   spec all_words = unicode.words(text).filter(word => visible(word) != "")
   claim result.is_prefix_of(all_words) and every word in result { visible(word) != "#" }
@@ -163,9 +163,5 @@ fn has_control_character(word: Str) -> Bool { word.chars.any(c => c.is_unsafe_to
 fn is_unspaced_comment(word: Str) -> Bool {
   visible(word).strip_prefix("#")?.get(0) is some(next) and not next.is_digit()
 }
-
-fn name_of(words: [Str]) -> Text { words.join(" ") }
-
-fn key_of_words(words: [Str]) -> Text { key_of(words.join(" ")) }
 
 fn is_verb(word: Str) -> Bool { visible(word) == "has" or visible(word) == "owes" }
