@@ -68,9 +68,15 @@ pub fn party_given_cash(bytes: [u8]) -> Text? {
 
   text = try text_of(bytes)
   words = words_of(text)
-  verb = words.size - 2
-  if verb < 1 or visible(words[verb]) != "has" { return none }
-  name_of(words[..verb])
+  if is_has_line(words) { name_of(words[..words.size - 2]) } else { none }
+}
+
+// The words are a name, `has` and one more, which should be an amount.
+fn is_has_line(words: [Str]) -> Bool { words.size >= 3 and visible(words[words.size - 2]) == "has" }
+
+// The words are two names with `owes` between them, and one more. `verb` is the first verb's place.
+fn is_owes_line(words: [Str], verb: Size) -> Bool {
+  1 <= verb < words.size - 2 and visible(words[verb]) == "owes"
 }
 
 // Returns none for a line that's blank or only a comment. `names` has each party's name by its key.
@@ -102,34 +108,32 @@ pub fn read_statement(line: Int, bytes: [u8], names: Map<Text, Text>) -> Stateme
   text = text_of(bytes) else fail Problem.not_utf8
   if not is_one_line(text) { fail Problem.unusual_line_break }
 
-  var words = words_of(text)
-  if words.first() is some(first) and is_unspaced_comment(first) { fail Problem.unspaced_comment }
+  words = words_of(text)
+  first = try words.first()
+  if is_unspaced_comment(first) { fail Problem.unspaced_comment }
   if words.any(has_control_character) { fail Problem.control_character }
 
-  if words.find_where(is_verb) is some(at)
-      and visible(words[at]) == "owes"
-      and names.get(key_of(name_of(words[at + 1..]))) is some(name) {
+  verb = words.find_where(is_verb) else fail Problem.not_a_statement
+  if visible(words[verb]) == "owes"
+      and names.get(key_of(name_of(words[verb + 1..]))) is some(name) {
     fail Problem.missing_amount(name)
   }
 
-  last = try words.pop()
-  verb = words.find_where(is_verb) else fail Problem.not_a_statement
-  subject = words[..verb]
-  object = words[verb + 1..]
-  is_debt = visible(words[verb]) == "owes"
-  if subject.is_empty() or object.any(is_verb) or is_debt == object.is_empty() {
-    fail Problem.not_a_statement
-  }
+  is_debt = is_owes_line(words, verb)
+  if not is_debt and not is_has_line(words) { fail Problem.not_a_statement }
 
-  amount = money.parse(visible(last)) catch e {
+  last = words.size - 1
+  if words[verb + 1..last].any(is_verb) { fail Problem.not_a_statement }
+
+  amount = money.parse(visible(words[last])) catch e {
     match e {
-      :malformed => fail Problem.bad_amount(last)
+      :malformed => fail Problem.bad_amount(words[last])
       :too_large => fail Problem.too_much_money
     }
   }
 
-  creditor: Text? = if is_debt { name_of(object) } else { none }
-  Statement { line, party: name_of(subject), creditor, amount }
+  creditor: Text? = if is_debt { name_of(words[verb + 1..last]) } else { none }
+  Statement { line, party: name_of(words[..verb]), creditor, amount }
 }
 
 // A line's text, without any marks that were pasted into it. It's none if the line isn't UTF-8.
