@@ -67,6 +67,11 @@ pub spec fn Plan.net(self, party: Int) -> Int {
   paid_to(@payments, party) - paid_by(@payments, party)
 }
 
+// What a party leaves unpaid of all that it owes.
+pub fn Plan.unpaid_by(self, party: Size) -> Int {
+  @exact.positions[party].owes - @accounts[party].pays
+}
+
 spec fn adds_up(book: Book, payments: [Payment], accounts: [Account]) -> Bool {
   accounts.size == book.parties.size and every party, account in accounts {
     account.cash == book.parties[party].cash

@@ -4,10 +4,9 @@ import ./book { Book, Debt }
 import ./clearing { Shares }
 import ./direction { mark, marked, marks_keep_names_apart }
 import ./money { show, shown }
-import ./offsets { Split }
 import ./plan { Plan, each_payment_is_fair, paid_by, paid_to, totals_fit }
 import ./schedule { Schedule }
-import ./settlement { Settlement, Standing }
+import ./settlement { Settlement }
 import ./sheet { Sheet, is_about }
 
 type Percent = Decimal(2)
@@ -56,7 +55,7 @@ spec fn has_own_rows(part: Sheet, whole: Sheet, debts: [Debt], party: Int) -> Bo
 fn sheets_of_copy(schedule: Schedule, party: Size) -> List<Sheet> {
   spec plan = schedule.plan
   spec with_offsets = schedule.splits.filter(split => split.offset > 0).map(split => split.debt)
-  spec with_transfers = sent_by_step(schedule).map(split => split.debt)
+  spec with_transfers = schedule.transfers().map(split => split.debt)
   proved require plan.exact.book.has_a_name_of_its_own(party)
   claim result.size == 5
 
@@ -193,7 +192,7 @@ spec fn shows_shortfall(sheet: Sheet, row: Int, plan: Plan, party: Int) -> Bool 
 
 fn short_on_their_own(plan: Plan) -> Sheet {
   spec book = plan.exact.book
-  spec listed = standing_as(plan.exact, :short_on_its_own)
+  spec listed = plan.exact.parties_with(:short_on_its_own)
   claim result.rows.size == listed.size
   claim every row, party in listed {
     shows_shortfall(result, row, plan, party)
@@ -201,13 +200,13 @@ fn short_on_their_own(plan: Plan) -> Sheet {
         == shown(book.owes(party) - book.parties[party].cash - book.is_owed(party))
   }
 
-  rows = standing_as(plan.exact, :short_on_its_own).map(party => {
+  rows = plan.exact.parties_with(:short_on_its_own).map(party => {
     position = plan.exact.positions[party]
     row: List<Text> = [
       name(plan, party),
       show(position.owes),
       percent_paid(plan.exact, party),
-      show(unpaid(plan, party)),
+      show(plan.unpaid_by(party)),
       show(-position.surplus()),
     ]
     row
@@ -218,7 +217,7 @@ fn short_on_their_own(plan: Plan) -> Sheet {
 }
 
 fn dragged_down(plan: Plan) -> Sheet {
-  spec listed = dragged_down_by_round(plan.exact)
+  spec listed = plan.exact.dragged_down_by_round()
   claim result.rows.size == listed.size
   claim every row, party in listed {
     shows_shortfall(result, row, plan, party)
@@ -227,13 +226,13 @@ fn dragged_down(plan: Plan) -> Sheet {
       and result.cell(row, :underpaid_by) == short_debtors(plan, party).join(", ")
   }
 
-  rows = dragged_down_by_round(plan.exact).map(party => {
+  rows = plan.exact.dragged_down_by_round().map(party => {
     row: List<Text> = [
       name(plan, party),
       show(plan.exact.positions[party].owes),
       percent_paid(plan.exact, party),
-      show(unpaid(plan, party)),
-      "{round(plan.exact, party)}",
+      show(plan.unpaid_by(party)),
+      "{plan.exact.round_of(party)}",
       short_debtors(plan, party).join(", "),
     ]
     row
@@ -271,7 +270,7 @@ fn offset_payments(schedule: Schedule) -> Sheet {
       and result.cell(row, :sent) == shown(split.sent)
   }
 
-  rows = schedule.splits.filter(split => split.offset > 0).map(split => {
+  rows = schedule.offsets().map(split => {
     row: List<Text> = [
       name(schedule.plan, split.debt.debtor),
       name(schedule.plan, split.debt.creditor),
@@ -287,7 +286,7 @@ fn offset_payments(schedule: Schedule) -> Sheet {
 }
 
 fn transfers(schedule: Schedule) -> Sheet {
-  spec listed = sent_by_step(schedule)
+  spec listed = schedule.transfers()
   claim result.rows.size == listed.size
   claim every row, split in listed {
     shows_who_pays(result, row, schedule.plan.exact.book, split.debt)
@@ -295,7 +294,7 @@ fn transfers(schedule: Schedule) -> Sheet {
       and result.cell(row, :amount) == shown(split.sent)
   }
 
-  rows = sent_by_step(schedule).map(split => {
+  rows = schedule.transfers().map(split => {
     row: List<Text> = [
       "{schedule.steps[split.debt.debtor]}",
       name(schedule.plan, split.debt.debtor),
@@ -405,17 +404,6 @@ fn reason(plan: Plan, debtor: Size, reader: Size) -> Text {
   "underpaid by {name(plan, reader)} and others"
 }
 
-fn sent_by_step(schedule: Schedule) -> List<Split> {
-  claim is_permutation(result, schedule.splits.filter(split => split.sent > 0))
-  claim every at in 1..result.size {
-    schedule.steps[result[at - 1].debt.debtor] <= schedule.steps[result[at].debt.debtor]
-  }
-
-  schedule.splits
-    .filter(split => split.sent > 0)
-    .sorted_by(split => schedule.steps[split.debt.debtor])
-}
-
 fn lowest_terms(numerator: Nat, denominator: Nat) -> Text {
   common = numerator.gcd(denominator)
   top = numerator.div_rem(common) else panic("the denominator is positive")
@@ -424,36 +412,6 @@ fn lowest_terms(numerator: Nat, denominator: Nat) -> Text {
 }
 
 fn name(plan: Plan, party: Size) -> Text { mark(plan.exact.book.parties[party].name) }
-
-fn standing_as(exact: Settlement, standing: Standing) -> List<Int> {
-  claim every party in result { 0 <= party < exact.book.parties.size }
-  claim every party in 0..exact.book.parties.size {
-    result.has(party) == (exact.standing(party) == standing)
-  }
-
-  claim every at in 1..result.size { result[at - 1] < result[at] }
-
-  everyone = List.filled_by(exact.book.parties.size, party => party)
-  everyone.filter(party => exact.standing(party) == standing)
-}
-
-fn dragged_down_by_round(exact: Settlement) -> List<Int> {
-  claim is_permutation(result, standing_as(exact, :dragged_down))
-  claim every at in 1..result.size { round(exact, result[at - 1]) <= round(exact, result[at]) }
-
-  standing_as(exact, :dragged_down).sorted_by(party => round(exact, party))
-}
-
-fn round(exact: Settlement, party: Size) -> Int {
-  proved require party < exact.rounds.size and exact.shares.numerator(party) != exact.shares.scale()
-  claim never panics
-
-  exact.rounds[party] else panic("a short party fell short in some round")
-}
-
-fn unpaid(plan: Plan, party: Size) -> Int {
-  plan.exact.positions[party].owes - plan.accounts[party].pays
-}
 
 // It's rounded down, so that a short party never shows 100%.
 spec fn as_percent(shares: Shares, party: Int) -> [u8] {

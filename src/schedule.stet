@@ -105,6 +105,19 @@ fn spare_cents(parties: [Party], splits: [Split], steps: [Int]) -> List<Int> {
   spare
 }
 
+// The payments that are at least partly offset.
+pub fn Schedule.offsets(self) -> List<Split> { @splits.filter(split => split.offset > 0) }
+
+// The payments that need money sent, in order of step.
+pub fn Schedule.transfers(self) -> List<Split> {
+  claim is_permutation(result, @splits.filter(split => split.sent > 0))
+  claim every at in 1..result.size {
+    @steps[result[at - 1].debt.debtor] <= @steps[result[at].debt.debtor]
+  }
+
+  @splits.filter(split => split.sent > 0).sorted_by(split => @steps[split.debt.debtor])
+}
+
 // What a party holds once a step is finished.
 pub spec fn Schedule.holds(self, party: Int, step: Int) -> Int {
   @plan.exact.book.cash(party)

@@ -51,3 +51,27 @@ pub fn Settlement.standing(self, party: Size) -> Standing {
   is_whole = @shares.numerators[party].compare(@shares.denominator) == 0
   if is_whole { :pays_in_full } else { :dragged_down }
 }
+
+pub fn Settlement.parties_with(self, standing: Standing) -> List<Int> {
+  claim every party in result { 0 <= party < @book.parties.size }
+  claim every party in 0..@book.parties.size { result.has(party) == (@standing(party) == standing) }
+  claim every at in 1..result.size { result[at - 1] < result[at] }
+
+  everyone = List.filled_by(@book.parties.size, party => party)
+  everyone.filter(party => @standing(party) == standing)
+}
+
+pub fn Settlement.dragged_down_by_round(self) -> List<Int> {
+  claim is_permutation(result, @parties_with(:dragged_down))
+  claim every at in 1..result.size { @round_of(result[at - 1]) <= @round_of(result[at]) }
+
+  @parties_with(:dragged_down).sorted_by(party => @round_of(party))
+}
+
+// The round in which a short party fell short.
+pub fn Settlement.round_of(self, party: Size) -> Int {
+  proved require party < @rounds.size and @shares.numerator(party) != @shares.scale()
+  claim never panics
+
+  @rounds[party] else panic("a short party fell short in some round")
+}
