@@ -6,7 +6,7 @@ import ./direction { mark, marked, marks_keep_names_apart }
 import ./money { show, shown }
 import ./plan { Plan, each_payment_is_fair, paid_by, paid_to, totals_fit }
 import ./schedule { Schedule }
-import ./settlement { Settlement }
+import ./settlement { Settlement, somebody_underpays }
 import ./sheet { Sheet, is_about }
 
 type Percent = Decimal(2)
@@ -223,7 +223,8 @@ fn dragged_down(plan: Plan) -> Sheet {
     shows_shortfall(result, row, plan, party)
       and plan.exact.rounds.get(party) is some(some(fell_short))
       and result.cell(row, :round) == signed_decimal(fell_short)
-      and result.cell(row, :underpaid_by) == short_debtors(plan, party).join(", ")
+      and result.cell(row, :underpaid_by)
+        == names_of(plan, plan.exact.underpayers_of(party)).join(", ")
   }
 
   rows = plan.exact.dragged_down_by_round().map(party => {
@@ -233,7 +234,7 @@ fn dragged_down(plan: Plan) -> Sheet {
       percent_paid(plan.exact, party),
       show(plan.unpaid_by(party)),
       "{plan.exact.round_of(party)}",
-      short_debtors(plan, party).join(", "),
+      names_of(plan, plan.exact.underpayers_of(party)).join(", "),
     ]
     row
   })
@@ -309,7 +310,7 @@ fn transfers(schedule: Schedule) -> Sheet {
 }
 
 fn short_parties_that_owe(plan: Plan, creditor: Size) -> Sheet {
-  spec listed = underpayers(plan.exact, creditor)
+  spec listed = plan.exact.underpayers_of(creditor)
   claim result.columns == [:party, :share, :reason] and result.rows.size == listed.size
   claim every row, debtor in listed {
     result.rows[row].size == 3
@@ -327,7 +328,7 @@ fn short_parties_that_owe(plan: Plan, creditor: Size) -> Sheet {
     each_payment_is_fair(plan, at)
   }
 
-  rows = underpayers(plan.exact, creditor).map(debtor => {
+  rows = plan.exact.underpayers_of(creditor).map(debtor => {
     row: List<Text> = [
       name(plan, debtor),
       percent_paid(plan.exact, debtor),
@@ -339,39 +340,13 @@ fn short_parties_that_owe(plan: Plan, creditor: Size) -> Sheet {
   Sheet { title: "Short parties that owe you", columns: [:party, :share, :reason], rows }
 }
 
-spec fn underpays(exact: Settlement, debtor: Int, creditor: Int) -> Bool {
-  any debt in exact.book.debts {
-    debt.debtor == debtor
-      and debt.creditor == creditor
-      and exact.shares.paid_on(debt) < debt.amount * exact.shares.scale()
-  }
-}
-
-proof fn somebody_underpays(exact: Settlement, party: Int) {
-  spec book = exact.book
-  spec shares = exact.shares
-
-  require shares.paid_to(book.debts, party) < book.is_owed(party) * shares.scale()
-
-  claim any debt in book.debts {
-    debt.creditor == party and shares.paid_on(debt) < debt.amount * shares.scale()
-  }
-
-  sum_scaled(
-    book.debts,
-    shares.scale(),
-    debt => if debt.creditor == party { debt.amount } else { 0 },
-    debt => if debt.creditor == party { debt.amount * shares.scale() } else { 0 },
-  )
-}
-
 // Why a debtor is short, as it's told in `reader`'s copy. To name anyone else who underpaid the
 // debtor would show a debt between two other parties.
 fn reason(plan: Plan, debtor: Size, reader: Size) -> Text {
   spec exact = plan.exact
-  spec by_reader = underpays(exact, reader, debtor)
+  spec by_reader = exact.underpays(reader, debtor)
   spec by_others = any other in 0..exact.book.parties.size {
-    other != reader and underpays(exact, other, debtor)
+    other != reader and exact.underpays(other, debtor)
   }
 
   proved require debtor < exact.book.parties.size and reader < exact.book.parties.size
@@ -394,13 +369,9 @@ fn reason(plan: Plan, debtor: Size, reader: Size) -> Text {
   if plan.exact.standing(debtor) == :short_on_its_own { return "short on its own" }
 
   proof somebody_underpays(exact, debtor)
-  debts = underpaid_debts(plan.exact, debtor)
-  prove every debt in debts {
-    debt.debtor < exact.book.parties.size and underpays(exact, debt.debtor, debtor)
-  }
-
-  if debts.all(debt => debt.debtor != reader) { return "underpaid by others" }
-  if debts.all(debt => debt.debtor == reader) { return "underpaid by {name(plan, reader)}" }
+  underpayers = plan.exact.underpayers_of(debtor)
+  if not underpayers.has(reader) { return "underpaid by others" }
+  if underpayers.all(party => party == reader) { return "underpaid by {name(plan, reader)}" }
   "underpaid by {name(plan, reader)} and others"
 }
 
@@ -431,56 +402,9 @@ fn percent_paid(exact: Settlement, party: Size) -> Text {
   "{Percent.units(hundredths)}%"
 }
 
-fn short_debtors(plan: Plan, creditor: Size) -> List<Text> {
-  spec book = plan.exact.book
-  spec shares = plan.exact.shares
-  claim result
-    == book.debts
-      .filter(
-        debt => debt.creditor == creditor and shares.paid_on(debt) < debt.amount * shares.scale()
-      )
-      .map(debt => marked(book.parties[debt.debtor].name))
+fn names_of(plan: Plan, listed: [Int]) -> List<Text> {
+  proved require every party in listed { 0 <= party < plan.exact.book.parties.size }
+  claim result == listed.map(party => marked(plan.exact.book.parties[party].name))
 
-  underpaid_debts(plan.exact, creditor).map(debt => name(plan, debt.debtor))
-}
-
-fn underpayers(exact: Settlement, creditor: Size) -> List<Int> {
-  claim every party in result { 0 <= party < exact.book.parties.size }
-  claim every party in 0..exact.book.parties.size {
-    result.has(party)
-      == (exact.standing(party) != :pays_in_full and any debt in exact.book.debts {
-        debt.debtor == party and debt.creditor == creditor and debt.amount > 0
-      })
-  }
-
-  // Nobody is listed twice.
-  claim every at in 1..result.size { result[at - 1] < result[at] }
-
-  debts = underpaid_debts(exact, creditor)
-  everyone = List.filled_by(exact.book.parties.size, party => party)
-  everyone.filter(party => debts.any(debt => debt.debtor == party))
-}
-
-fn underpaid_debts(exact: Settlement, creditor: Size) -> List<Debt> {
-  spec book = exact.book
-  spec shares = exact.shares
-  claim result == book.debts.filter(
-    debt => debt.creditor == creditor and shares.paid_on(debt) < debt.amount * shares.scale()
-  )
-
-  prove every debt in book.debts {
-    (shares.paid_on(debt) < debt.amount * shares.scale())
-      == (debt.amount > 0 and exact.standing(debt.debtor) != :pays_in_full)
-  }
-
-  proof filter_same(
-    book.debts,
-    debt => debt.creditor == creditor and shares.paid_on(debt) < debt.amount * shares.scale(),
-    debt => debt.creditor == creditor
-      and debt.amount > 0
-      and exact.standing(debt.debtor) != :pays_in_full,
-  )
-  exact.book.debts.filter(debt => {
-    debt.creditor == creditor and debt.amount > 0 and exact.standing(debt.debtor) != :pays_in_full
-  })
+  listed.map(party => name(plan, party))
 }

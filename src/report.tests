@@ -45,7 +45,7 @@ fn expect_same_as_model(book: Book) {
     receives[debt.creditor] += paid
     is_owed[debt.creditor] += debt.amount
     if exact.tops[debt.debtor] * debt.amount < exact.bottom * debt.amount {
-      underpaid_by[debt.creditor].push("P{debt.debtor}")
+      _ = underpaid_by[debt.creditor].push_unique("P{debt.debtor}")
     }
 
     payments.push([
@@ -81,7 +81,7 @@ fn expect_same_as_model(book: Book) {
     if round == 1 {
       row.push(show(owes - cash - is_owed[party]))
     } else {
-      row.append(["{round}", underpaid_by[party].join(", ")])
+      row.append(["{round}", underpaid_by[party].sorted().join(", ")])
     }
 
     by_round[round].push(row)

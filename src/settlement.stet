@@ -1,5 +1,5 @@
 // The exact settlement of a book, and how each party stands in it.
-import ./book { Book, Position }
+import ./book { Book, Debt, Position }
 import ./clearing { Shares }
 import ./greatest
 import ./rounds { are_the_rounds, fit_the_settlement }
@@ -74,4 +74,60 @@ pub fn Settlement.round_of(self, party: Size) -> Int {
   claim never panics
 
   @rounds[party] else panic("a short party fell short in some round")
+}
+
+// The exact payment is less than the debt, even if that's by less than a cent.
+spec fn Settlement.is_underpaid(self, debt: Debt) -> Bool {
+  @shares.paid_on(debt) < debt.amount * @shares.scale()
+}
+
+pub spec fn Settlement.underpays(self, debtor: Int, creditor: Int) -> Bool {
+  any debt in @book.debts {
+    debt.debtor == debtor and debt.creditor == creditor and @is_underpaid(debt)
+  }
+}
+
+// The parties that underpay a creditor, in order and once each.
+pub fn Settlement.underpayers_of(self, creditor: Size) -> List<Int> {
+  claim every party in result { 0 <= party < @book.parties.size }
+  claim every party in 0..@book.parties.size { result.has(party) == @underpays(party, creditor) }
+  claim every at in 1..result.size { result[at - 1] < result[at] }
+
+  // They're the short parties that owe it more than 0.
+  claim every party in 0..@book.parties.size {
+    result.has(party)
+      == (@standing(party) != :pays_in_full and any debt in @book.debts {
+        debt.debtor == party and debt.creditor == creditor and debt.amount > 0
+      })
+  }
+
+  prove every debt in @book.debts {
+    @is_underpaid(debt) == (debt.amount > 0 and @standing(debt.debtor) != :pays_in_full)
+  }
+
+  debts = @book.debts.filter(debt => {
+    debt.creditor == creditor and debt.amount > 0 and @standing(debt.debtor) != :pays_in_full
+  })
+
+  var debtors = debts.map(debt => Int(debt.debtor))
+  debtors.sort()
+  debtors.dedup()
+  debtors
+}
+
+// A party that receives less than it's owed is underpaid on some debt.
+pub proof fn somebody_underpays(exact: Settlement, party: Int) {
+  spec book = exact.book
+  spec shares = exact.shares
+
+  require shares.paid_to(book.debts, party) < book.is_owed(party) * shares.scale()
+
+  claim any debt in book.debts { debt.creditor == party and exact.is_underpaid(debt) }
+
+  sum_scaled(
+    book.debts,
+    shares.scale(),
+    debt => if debt.creditor == party { debt.amount } else { 0 },
+    debt => if debt.creditor == party { debt.amount * shares.scale() } else { 0 },
+  )
 }
