@@ -16,11 +16,6 @@ pub spec fn Book.cash(self, party: Int) -> Int {
   if 0 <= party < @parties.size { @parties[party].cash } else { 0 }
 }
 
-pub spec fn Book.has_a_name_of_its_own(self, party: Int) -> Bool {
-  0 <= party < @parties.size
-    and every at, other in @parties { at == party or other.name != @parties[party].name }
-}
-
 // What a party owes to all its creditors.
 pub spec fn Book.owes(self, party: Int) -> Int {
   @debts.sum(debt => if debt.debtor == party { debt.amount } else { 0 })

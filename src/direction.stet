@@ -26,6 +26,3 @@ fn is_right_to_left(c: Char) -> Bool {
   Int(c) is 0x590..=0x8ff | 0xfb1d..=0xfdff | 0xfe70..=0xfefc | 0x10800..=0x10fff
     | 0x1e800..=0x1efff
 }
-
-// So a party's rows can still be found by its name.
-pub proof fn marks_keep_names_apart(a: Str, b: Str) { claim (marked(a) == marked(b)) == (a == b) }

@@ -112,8 +112,6 @@ fn main() -> u8 {
 
 // Returns the exit code.
 fn print_copy(take book: Book, name: Str) -> u8 {
-  proved require every party in 0..book.parties.size { book.has_a_name_of_its_own(party) }
-
   party = reader.find_party(book.parties, name) catch unknown {
     return stop(no_such_party, "the file has no party called \"{unknown.name}\"")
   }

@@ -2,12 +2,12 @@
 import big { Nat }
 import ./book { Book, Debt }
 import ./clearing { Shares }
-import ./direction { mark, marked, marks_keep_names_apart }
+import ./direction { mark, marked }
 import ./money { show, shown }
 import ./plan { Plan, each_payment_is_fair, paid_by, paid_to, totals_fit }
 import ./schedule { Schedule }
 import ./settlement { Settlement, somebody_underpays }
-import ./sheet { Sheet, is_about }
+import ./sheet { Sheet }
 
 type Percent = Decimal(2)
 
@@ -33,9 +33,19 @@ pub fn render_with_transfers(schedule: Schedule, with_exact_shares: Bool) -> Tex
 
 // One party's copy, which can be sent to it.
 pub fn render_copy(schedule: Schedule, party: Size) -> Text {
-  proved require schedule.plan.exact.book.has_a_name_of_its_own(party)
+  proved require party < schedule.plan.exact.book.parties.size
 
-  "Settlement for {name(schedule.plan, party)}\n\n" + lay_out(sheets_of_copy(schedule, party))
+  own = copy_for(schedule, party)
+  "Settlement for {name(schedule.plan, party)}\n\n"
+    + lay_out([own.payments, own.parties, own.offsets, own.transfers, own.short_debtors])
+}
+
+data PartyCopy {
+  payments: Sheet,
+  parties: Sheet,
+  offsets: Sheet,
+  transfers: Sheet,
+  short_debtors: Sheet,
 }
 
 // `whole` has a row for each of the debts, and `part` has those that are owed by or to the party.
@@ -52,54 +62,44 @@ spec fn has_own_rows(part: Sheet, whole: Sheet, debts: [Debt], party: Int) -> Bo
     }
 }
 
-fn sheets_of_copy(schedule: Schedule, party: Size) -> List<Sheet> {
+fn copy_for(schedule: Schedule, party: Size) -> PartyCopy {
   spec plan = schedule.plan
   spec with_offsets = schedule.splits.filter(split => split.offset > 0).map(split => split.debt)
   spec with_transfers = schedule.transfers().map(split => split.debt)
-  proved require plan.exact.book.has_a_name_of_its_own(party)
-  claim result.size == 5
+  proved require party < plan.exact.book.parties.size
 
   // It shows nobody else's cash.
-  claim result[1].columns == parties(plan).columns
-    and not result[1].rows.is_empty()
-    and every cells in result[1].rows { cells == parties(plan).rows[party] }
+  claim result.parties.columns == parties(plan).columns
+    and result.parties.rows == [parties(plan).rows[party]]
 
   // It shows no debt, payment or transfer between two other parties, and leaves out none of its
   // own.
-  claim has_own_rows(result[0], payments(plan), plan.exact.book.debts, party)
-  claim has_own_rows(result[2], offset_payments(schedule), with_offsets, party)
-  claim has_own_rows(result[3], transfers(schedule), with_transfers, party)
+  claim has_own_rows(result.payments, payments(plan), plan.exact.book.debts, party)
+  claim has_own_rows(result.offsets, offset_payments(schedule), with_offsets, party)
+  claim has_own_rows(result.transfers, transfers(schedule), with_transfers, party)
 
   // The last table names only the party and its own debtors.
-  claim result[4] == short_parties_that_owe(plan, party)
+  claim result.short_debtors == short_parties_that_owe(plan, party)
 
-  own_name = name(schedule.plan, party)
-  prove every at, other in plan.exact.book.parties {
-    (marked(other.name) == own_name) == (at == party)
-  } by {
-    marks_keep_names_apart(other.name, plan.exact.book.parties[party].name)
+  everyone = parties(schedule.plan)
+  offset_debts = schedule.offsets().map(split => split.debt)
+  transfer_debts = schedule.transfers().map(split => split.debt)
+  PartyCopy {
+    payments: own_rows(payments(schedule.plan), schedule.plan.exact.book.debts, party),
+    parties: everyone.with_rows([everyone.rows[party]]),
+    offsets: own_rows(offset_payments(schedule), offset_debts, party),
+    transfers: own_rows(transfers(schedule), transfer_debts, party),
+    short_debtors: short_parties_that_owe(schedule.plan, party),
   }
-
-  proof the_name_finds_its_rows(payments(plan), plan.exact.book.debts, own_name, party)
-  proof the_name_finds_its_rows(offset_payments(schedule), with_offsets, own_name, party)
-  proof the_name_finds_its_rows(transfers(schedule), with_transfers, own_name, party)
-  [
-    payments(schedule.plan).about(own_name),
-    parties(schedule.plan).about(own_name),
-    offset_payments(schedule).about(own_name),
-    transfers(schedule).about(own_name),
-    short_parties_that_owe(schedule.plan, party),
-  ]
 }
 
-proof fn the_name_finds_its_rows(whole: Sheet, debts: [Debt], own_name: Str, party: Int) {
-  require whole.rows.size == debts.size,
-    every row, debt in debts {
-      is_about(whole.columns, whole.rows[row], own_name)
-        == (debt.debtor == party or debt.creditor == party)
-    }
+fn own_rows(whole: Sheet, debts: [Debt], party: Size) -> Sheet {
+  proved require whole.rows.size == debts.size
+  claim has_own_rows(result, whole, debts, party)
 
-  claim if whole.about(own_name) returns part { has_own_rows(part, whole, debts, party) }
+  every_row = List.filled_by(debts.size, row => row)
+  own = every_row.filter(row => debts[row].debtor == party or debts[row].creditor == party)
+  whole.with_rows(own.map(row => whole.rows[row]))
 }
 
 fn lay_out(sheets: [Sheet]) -> Text { sheets.map(sheet => sheet.lay_out()).join("\n") }

@@ -38,31 +38,8 @@ pub spec fn Sheet.cell(self, row: Int, column: Column) -> [u8] {
   if at < cells.size { cells[at].bytes } else { [] }
 }
 
-pub spec fn is_about(columns: [Column], cells: [Text], name: Str) -> Bool {
-  any at, column in columns {
-    column is :from | :to | :party and at < cells.size and cells[at] == name
-  }
-}
-
-// Keeps only the rows that have this name under From, To or Party.
-pub fn Sheet.about(self, name: Str) -> Sheet {
-  claim result.title == @title and result.columns == @columns
-  claim every cells in result.rows { @rows.has(cells) and is_about(@columns, cells, name) }
-  claim every cells in @rows {
-    if is_about(@columns, cells, name) { result.rows.has(cells) }
-  }
-
-  Sheet {
-    title: @title,
-    columns: @columns,
-    rows: @rows.filter(cells => has_name(@columns, cells, name)),
-  }
-}
-
-fn has_name(columns: [Column], cells: [Text], name: Str) -> Bool {
-  claim result == is_about(columns, cells, name)
-
-  any at, column in columns { column is :from | :to | :party and cells[at] == name }
+pub fn Sheet.with_rows(self, take rows: List<List<Text>>) -> Sheet {
+  Sheet { title: @title, columns: @columns, rows }
 }
 
 pub fn Sheet.lay_out(self) -> Text {
