@@ -162,7 +162,7 @@ A word is refused as an amount only if it's malformed or too large.
 - Every party has a step, which is the first at which its cash and what it was sent earlier cover all its transfers.
 - Made step by step, the transfers never ask anyone to send money that it doesn't yet hold, and leave every party with exactly what it keeps.
 
-**A party's copy** (src/report.stet, src/sheet.stet). Its Parties table has that party's row and no other. Its Payments, Offsets and Transfers have the whole report's rows for payments by or to that party, and none for a payment between two others. Under Short parties that owe you:
+**A party's copy** (src/party_copy.stet). Its Parties table has that party's row and no other. Its Payments, Offsets and Transfers have the whole report's rows for payments by or to that party, and none for a payment between two others. Under Short parties that owe you:
 
 - There's exactly one row for each short party that owes it more than 0, in the order of the report's Parties, and no other row. So no debtor that leaves a cent of its claim unpaid is left out.
 - A row has the debtor's name and the report's share for it, and says `short on its own` exactly when the report does.

@@ -7,6 +7,7 @@ import io
 import system
 import tasks
 import ./book { Book }
+import ./party_copy
 import ./plan
 import ./reader
 import ./report
@@ -40,7 +41,7 @@ fn main() -> u8 {
   }
 
   // A copy is from the same book, and is for the party that --for names.
-  claim before report.render_copy(arranged, party) {
+  claim before party_copy.render(arranged, party) {
     last read_file returned contents
       and reader.read_book(contents) returns book
       and arranged.plan.exact.book == book
@@ -53,7 +54,7 @@ fn main() -> u8 {
     or cli.read<Options> failed _
     or (last cli.read<Options> returned asked
       and if asked.party is not none {
-        last report.render_copy returned text and io.printed() == text.bytes
+        last party_copy.render returned text and io.printed() == text.bytes
       } else if asked.transfers {
         last report.render_with_transfers returned text and io.printed() == text.bytes
       } else {
@@ -116,7 +117,7 @@ fn print_copy(take book: Book, name: Str) -> u8 {
     return stop(no_such_party, "the file has no party called \"{unknown.name}\"")
   }
 
-  print(report.render_copy(schedule.arrange(plan.propose(settlement.settle(book))), party))
+  print(party_copy.render(schedule.arrange(plan.propose(settlement.settle(book))), party))
 }
 
 // Returns the exit code.

@@ -1,12 +1,12 @@
-// Lays out the proposed settlement for the planner, or for one party.
+// The planner's report and its tables. party_copy.stet takes one party's rows from them.
 import big { Nat }
 import ./book { Book, Debt }
 import ./clearing { Shares }
 import ./direction { mark, marked }
 import ./money { show, shown }
-import ./plan { Plan, each_payment_is_fair, paid_by, paid_to, totals_fit }
+import ./plan { Plan, paid_by, paid_to, totals_fit }
 import ./schedule { Schedule }
-import ./settlement { Settlement, somebody_underpays }
+import ./settlement { Settlement }
 import ./sheet { Sheet }
 
 type Percent = Decimal(2)
@@ -22,87 +22,14 @@ pub fn render(plan: Plan, with_exact_shares: Bool) -> Text {
   ]
   if with_exact_shares { sheets.push(exact_shares(plan)) }
 
-  "Proposed settlement\n{summary(plan)}\n\n" + lay_out(sheets)
+  "Proposed settlement\n{summary(plan)}\n\n" + sheet.lay_out_all(sheets)
 }
 
 pub fn render_with_transfers(schedule: Schedule, with_exact_shares: Bool) -> Text {
   render(schedule.plan, with_exact_shares)
     + "\n"
-    + lay_out([offset_payments(schedule), transfers(schedule)])
+    + sheet.lay_out_all([offset_payments(schedule), transfers(schedule)])
 }
-
-// One party's copy, which can be sent to it.
-pub fn render_copy(schedule: Schedule, party: Size) -> Text {
-  proved require party < schedule.plan.exact.book.parties.size
-
-  own = copy_for(schedule, party)
-  "Settlement for {name(schedule.plan, party)}\n\n"
-    + lay_out([own.payments, own.parties, own.offsets, own.transfers, own.short_debtors])
-}
-
-data PartyCopy {
-  payments: Sheet,
-  parties: Sheet,
-  offsets: Sheet,
-  transfers: Sheet,
-  short_debtors: Sheet,
-}
-
-// `whole` has a row for each of the debts, and `part` has those that are owed by or to the party.
-spec fn has_own_rows(part: Sheet, whole: Sheet, debts: [Debt], party: Int) -> Bool {
-  part.columns == whole.columns
-    and whole.rows.size == debts.size
-    and every cells in part.rows {
-      any row, debt in debts {
-        (debt.debtor == party or debt.creditor == party) and cells == whole.rows[row]
-      }
-    }
-    and every row, debt in debts {
-      if debt.debtor == party or debt.creditor == party { part.rows.has(whole.rows[row]) }
-    }
-}
-
-fn copy_for(schedule: Schedule, party: Size) -> PartyCopy {
-  spec plan = schedule.plan
-  spec with_offsets = schedule.splits.filter(split => split.offset > 0).map(split => split.debt)
-  spec with_transfers = schedule.transfers().map(split => split.debt)
-  proved require party < plan.exact.book.parties.size
-
-  // It shows nobody else's cash.
-  claim result.parties.columns == parties(plan).columns
-    and result.parties.rows == [parties(plan).rows[party]]
-
-  // It shows no debt, payment or transfer between two other parties, and leaves out none of its
-  // own.
-  claim has_own_rows(result.payments, payments(plan), plan.exact.book.debts, party)
-  claim has_own_rows(result.offsets, offset_payments(schedule), with_offsets, party)
-  claim has_own_rows(result.transfers, transfers(schedule), with_transfers, party)
-
-  // The last table names only the party and its own debtors.
-  claim result.short_debtors == short_parties_that_owe(plan, party)
-
-  everyone = parties(schedule.plan)
-  offset_debts = schedule.offsets().map(split => split.debt)
-  transfer_debts = schedule.transfers().map(split => split.debt)
-  PartyCopy {
-    payments: own_rows(payments(schedule.plan), schedule.plan.exact.book.debts, party),
-    parties: everyone.with_rows([everyone.rows[party]]),
-    offsets: own_rows(offset_payments(schedule), offset_debts, party),
-    transfers: own_rows(transfers(schedule), transfer_debts, party),
-    short_debtors: short_parties_that_owe(schedule.plan, party),
-  }
-}
-
-fn own_rows(whole: Sheet, debts: [Debt], party: Size) -> Sheet {
-  proved require whole.rows.size == debts.size
-  claim has_own_rows(result, whole, debts, party)
-
-  every_row = List.filled_by(debts.size, row => row)
-  own = every_row.filter(row => debts[row].debtor == party or debts[row].creditor == party)
-  whole.with_rows(own.map(row => whole.rows[row]))
-}
-
-fn lay_out(sheets: [Sheet]) -> Text { sheets.map(sheet => sheet.lay_out()).join("\n") }
 
 fn summary(plan: Plan) -> Text {
   spec all_owed = plan.exact.book.debts.sum(debt => debt.amount)
@@ -123,7 +50,7 @@ fn summary(plan: Plan) -> Text {
   "Of {show(owed)} owed, {show(paid)} is paid and {show(owed - paid)} is not."
 }
 
-fn payments(plan: Plan) -> Sheet {
+pub fn payments(plan: Plan) -> Sheet {
   spec book = plan.exact.book
   claim result.rows.size == book.debts.size
   claim every row, debt in book.debts {
@@ -138,8 +65,8 @@ fn payments(plan: Plan) -> Sheet {
   rows = plan.payments.map(payment => {
     debt = payment.debt
     row: List<Text> = [
-      name(plan, debt.debtor),
-      name(plan, debt.creditor),
+      shown_name(plan, debt.debtor),
+      shown_name(plan, debt.creditor),
       show(debt.amount),
       show(payment.paid),
       show(debt.amount - payment.paid),
@@ -150,7 +77,7 @@ fn payments(plan: Plan) -> Sheet {
   Sheet { title: "Payments", columns: [:from, :to, :owed, :paid, :unpaid], rows }
 }
 
-fn parties(plan: Plan) -> Sheet {
+pub fn parties(plan: Plan) -> Sheet {
   claim result.rows.size == plan.exact.book.parties.size
   claim every row, party in plan.exact.book.parties {
     result.cell(row, :party) == marked(party.name)
@@ -167,7 +94,7 @@ fn parties(plan: Plan) -> Sheet {
   rows = List.filled_by(plan.accounts.size, party => {
     account = plan.accounts[party]
     row: List<Text> = [
-      name(plan, party),
+      shown_name(plan, party),
       show(account.cash),
       show(account.receives),
       show(account.pays),
@@ -203,7 +130,7 @@ fn short_on_their_own(plan: Plan) -> Sheet {
   rows = plan.exact.parties_with(:short_on_its_own).map(party => {
     position = plan.exact.positions[party]
     row: List<Text> = [
-      name(plan, party),
+      shown_name(plan, party),
       show(position.owes),
       percent_paid(plan.exact, party),
       show(plan.unpaid_by(party)),
@@ -229,7 +156,7 @@ fn dragged_down(plan: Plan) -> Sheet {
 
   rows = plan.exact.dragged_down_by_round().map(party => {
     row: List<Text> = [
-      name(plan, party),
+      shown_name(plan, party),
       show(plan.exact.positions[party].owes),
       percent_paid(plan.exact, party),
       show(plan.unpaid_by(party)),
@@ -248,7 +175,10 @@ fn exact_shares(plan: Plan) -> Sheet {
   var rows = List<List<Text>>()
   for party, numerator in shares.numerators {
     if plan.exact.standing(party) == :pays_in_full { continue }
-    rows.push([name(plan, party), lowest_terms(numerator.magnitude, shares.denominator.magnitude)])
+    rows.push([
+      shown_name(plan, party),
+      lowest_terms(numerator.magnitude, shares.denominator.magnitude),
+    ])
   }
 
   Sheet { title: "Exact shares (everyone else pays in full)", columns: [:party, :fraction], rows }
@@ -261,7 +191,7 @@ spec fn shows_who_pays(sheet: Sheet, row: Int, book: Book, debt: Debt) -> Bool {
     and sheet.cell(row, :to) == marked(book.parties[debt.creditor].name)
 }
 
-fn offset_payments(schedule: Schedule) -> Sheet {
+pub fn offset_payments(schedule: Schedule) -> Sheet {
   spec listed = schedule.splits.filter(split => split.offset > 0)
   claim result.rows.size == listed.size
   claim every row, split in listed {
@@ -273,8 +203,8 @@ fn offset_payments(schedule: Schedule) -> Sheet {
 
   rows = schedule.offsets().map(split => {
     row: List<Text> = [
-      name(schedule.plan, split.debt.debtor),
-      name(schedule.plan, split.debt.creditor),
+      shown_name(schedule.plan, split.debt.debtor),
+      shown_name(schedule.plan, split.debt.creditor),
       show(split.offset + split.sent),
       show(split.offset),
       show(split.sent),
@@ -286,7 +216,7 @@ fn offset_payments(schedule: Schedule) -> Sheet {
   Sheet { title, columns: [:from, :to, :paid, :offset, :sent], rows }
 }
 
-fn transfers(schedule: Schedule) -> Sheet {
+pub fn transfers(schedule: Schedule) -> Sheet {
   spec listed = schedule.transfers()
   claim result.rows.size == listed.size
   claim every row, split in listed {
@@ -298,8 +228,8 @@ fn transfers(schedule: Schedule) -> Sheet {
   rows = schedule.transfers().map(split => {
     row: List<Text> = [
       "{schedule.steps[split.debt.debtor]}",
-      name(schedule.plan, split.debt.debtor),
-      name(schedule.plan, split.debt.creditor),
+      shown_name(schedule.plan, split.debt.debtor),
+      shown_name(schedule.plan, split.debt.creditor),
       show(split.sent),
     ]
     row
@@ -309,72 +239,6 @@ fn transfers(schedule: Schedule) -> Sheet {
   Sheet { title, columns: [:step, :from, :to, :amount], rows }
 }
 
-fn short_parties_that_owe(plan: Plan, creditor: Size) -> Sheet {
-  spec listed = plan.exact.underpayers_of(creditor)
-  claim result.columns == [:party, :share, :reason] and result.rows.size == listed.size
-  claim every row, debtor in listed {
-    result.rows[row].size == 3
-      and result.cell(row, :party) == marked(plan.exact.book.parties[debtor].name)
-      and result.cell(row, :share) == as_percent(plan.exact.shares, debtor)
-      and result.cell(row, :reason) == reason(plan, debtor, creditor)
-  }
-
-  // Nobody whom the copy's Payments shows as leaving a cent of the claim unpaid is left out.
-  claim every at, payment in plan.payments {
-    if payment.debt.creditor == creditor and payment.paid < payment.debt.amount {
-      listed.has(payment.debt.debtor)
-    }
-  } by {
-    each_payment_is_fair(plan, at)
-  }
-
-  rows = plan.exact.underpayers_of(creditor).map(debtor => {
-    row: List<Text> = [
-      name(plan, debtor),
-      percent_paid(plan.exact, debtor),
-      reason(plan, debtor, creditor),
-    ]
-    row
-  })
-
-  Sheet { title: "Short parties that owe you", columns: [:party, :share, :reason], rows }
-}
-
-// Why a debtor is short, as it's told in `reader`'s copy. To name anyone else who underpaid the
-// debtor would show a debt between two other parties.
-fn reason(plan: Plan, debtor: Size, reader: Size) -> Text {
-  spec exact = plan.exact
-  spec by_reader = exact.underpays(reader, debtor)
-  spec by_others = any other in 0..exact.book.parties.size {
-    other != reader and exact.underpays(other, debtor)
-  }
-
-  proved require debtor < exact.book.parties.size and reader < exact.book.parties.size
-  proved require exact.standing(debtor) != :pays_in_full
-  claim if exact.standing(debtor) is :short_on_its_own {
-    result == "short on its own"
-  } else if by_reader and by_others {
-    result == "underpaid by ".bytes + marked(exact.book.parties[reader].name) + " and others".bytes
-  } else if by_reader {
-    result == "underpaid by ".bytes + marked(exact.book.parties[reader].name)
-  } else {
-    by_others and result == "underpaid by others"
-  }
-
-  // Nobody is called short on its own who could pay if it were paid all that it's owed.
-  claim if result == "short on its own" {
-    exact.book.cash(debtor) + exact.book.is_owed(debtor) < exact.book.owes(debtor)
-  }
-
-  if plan.exact.standing(debtor) == :short_on_its_own { return "short on its own" }
-
-  proof somebody_underpays(exact, debtor)
-  underpayers = plan.exact.underpayers_of(debtor)
-  if not underpayers.has(reader) { return "underpaid by others" }
-  if underpayers.all(party => party == reader) { return "underpaid by {name(plan, reader)}" }
-  "underpaid by {name(plan, reader)} and others"
-}
-
 fn lowest_terms(numerator: Nat, denominator: Nat) -> Text {
   common = numerator.gcd(denominator)
   top = numerator.div_rem(common) else panic("the denominator is positive")
@@ -382,15 +246,15 @@ fn lowest_terms(numerator: Nat, denominator: Nat) -> Text {
   "{top.quotient}/{bottom.quotient}"
 }
 
-fn name(plan: Plan, party: Size) -> Text { mark(plan.exact.book.parties[party].name) }
+pub fn shown_name(plan: Plan, party: Size) -> Text { mark(plan.exact.book.parties[party].name) }
 
 // It's rounded down, so that a short party never shows 100%.
-spec fn as_percent(shares: Shares, party: Int) -> [u8] {
+pub spec fn as_percent(shares: Shares, party: Int) -> [u8] {
   if shares.scale() <= 0 { return [] }
   fixed_point_text(shares.numerator(party) * 10_000 / shares.scale(), 2) + "%".bytes
 }
 
-fn percent_paid(exact: Settlement, party: Size) -> Text {
+pub fn percent_paid(exact: Settlement, party: Size) -> Text {
   proved require party < exact.book.parties.size
   claim result == as_percent(exact.shares, party)
   claim never panics except ["deep recursion"]
@@ -406,5 +270,5 @@ fn names_of(plan: Plan, listed: [Int]) -> List<Text> {
   proved require every party in listed { 0 <= party < plan.exact.book.parties.size }
   claim result == listed.map(party => marked(plan.exact.book.parties[party].name))
 
-  listed.map(party => name(plan, party))
+  listed.map(party => shown_name(plan, party))
 }

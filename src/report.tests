@@ -1,8 +1,10 @@
-// These tests read the printed report back, and work out every cell from the model.
+// These tests read the printed report and each party's copy back, and work out every cell from the
+// model.
 import unicode
 import ./book { Book, Party }
 import ./model
 import ./money { show }
+import ./party_copy
 import ./plan
 import ./samples { Sketch, party_count, tangled_book }
 import ./settlement
@@ -121,7 +123,7 @@ fn expect_same_as_model(book: Book) {
     heading: List<List<Text>> = [["Settlement for P{party}"]]
     own_rows = (expected[1..3] + added).map(lines => rows_naming("P{party}", lines))
     reasons = [reasons_for("P{party}", underpaid_by[party], expected[3], expected[4])]
-    expect read_back(render_copy(arranged, party)) == heading + own_rows + reasons
+    expect read_back(party_copy.render(arranged, party)) == heading + own_rows + reasons
   }
 }
 
@@ -207,7 +209,7 @@ fn all_that_is_printed(book: Book, names: [Text]) -> Text {
   parties = List.filled_by(party_count, at => Party { ..book.parties[at], name: names[at] })
   arranged = schedule.arrange(plan.propose(settlement.settle(Book { ..book, parties })))
   render_with_transfers(arranged, true)
-    + List.filled_by(party_count, party => render_copy(arranged, party)).join("")
+    + List.filled_by(party_count, party => party_copy.render(arranged, party)).join("")
 }
 
 // Each name is compared with a plain one that's just as wide.

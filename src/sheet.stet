@@ -67,3 +67,5 @@ fn Column.pad(self, cell: Str, width: Int) -> Text {
     :right => unicode.pad_start(cell, width)
   }
 }
+
+pub fn lay_out_all(sheets: [Sheet]) -> Text { sheets.map(sheet => sheet.lay_out()).join("\n") }
