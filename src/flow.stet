@@ -6,59 +6,60 @@ import big { Integer }
 import graph
 import random
 import ./numbers { Numbers, item }
-import ./walks { Search, Turn, are_reversed, end_of, fit_under, is_walk, start_of }
+import ./walks { Simplex, Turn, are_reversed, end_of, fit_under, is_walk, start_of }
 
 part proofs/flow
 
-// An exact amount that moves between two nodes. Only the error in a payment counts.
-pub data Transfer { from: Size, to: Size, amount: Integer, is_payment: Bool }
+// An exact amount that moves between two nodes, such as a payment or a party's cash. Only the error
+// in a payment counts.
+pub data Edge { from: Size, to: Size, amount: Integer, is_payment: Bool }
 
 // There are `scale` units of an amount in a cent.
-pub data Flow { node_count: Size, scale: Integer, transfers: List<Transfer> }
+pub data Flow { node_count: Size, scale: Integer, edges: List<Edge> }
 
-pub spec fn Flow.exact(self) -> [Int] { @transfers.map(transfer => transfer.amount.value()) }
+pub spec fn Flow.exact(self) -> [Int] { @edges.map(edge => edge.amount.value()) }
 
-// What the first `count` transfers bring to a node less what they take, if they have these amounts.
+// What the first `count` edges bring to a node less what they take, if they have these amounts.
 pub spec fn Flow.net(self, amounts: [Int], node: Int, count: Int) -> Int {
   decreases count
 
-  if not 0 < count <= @transfers.size { return 0 }
-  last = @transfers[count - 1]
+  if not 0 < count <= @edges.size { return 0 }
+  last = @edges[count - 1]
   @net(amounts, node, count - 1)
     + (if last.to == node { item(amounts, count - 1) } else { 0 })
     - (if last.from == node { item(amounts, count - 1) } else { 0 })
 }
 
 pub spec fn Flow.balances(self, amounts: [Int]) -> Bool {
-  every node in 0..@node_count { @net(amounts, node, @transfers.size) == 0 }
+  every node in 0..@node_count { @net(amounts, node, @edges.size) == 0 }
 }
 
 pub spec fn Flow.is_in_range(self) -> Bool {
-  @scale.value() > 0 and every transfer in @transfers {
-    transfer.from < @node_count
-      and transfer.to < @node_count
-      and 0 <= transfer.amount.value() <= Int.max_value() * @scale.value()
+  @scale.value() > 0 and every edge in @edges {
+    edge.from < @node_count
+      and edge.to < @node_count
+      and 0 <= edge.amount.value() <= Int.max_value() * @scale.value()
   }
 }
 
-// How far the exact amount of a transfer is above its cents.
+// How far the exact amount of an edge is above its cents.
 pub spec fn Flow.error(self, cents: [Int], at: Int) -> Int {
   item(@exact(), at) - item(cents, at) * @scale.value()
 }
 
 // No amount is off by a whole cent.
 pub spec fn Flow.is_near(self, cents: [Int]) -> Bool {
-  cents.size == @transfers.size
+  cents.size == @edges.size
     and every at in 0..cents.size { -@scale.value() < @error(cents, at) < @scale.value() }
 }
 
 pub spec fn Flow.payment_error(self, cents: [Int], at: Int) -> Int {
   error = @error(cents, at)
-  if @transfers.get(at) is some(transfer) and transfer.is_payment { max(error, -error) } else { 0 }
+  if @edges.get(at) is some(edge) and edge.is_payment { max(error, -error) } else { 0 }
 }
 
 pub spec fn Flow.total_error(self, cents: [Int]) -> Int {
-  range_list(0, @transfers.size).sum(at => @payment_error(cents, at))
+  range_list(0, @edges.size).sum(at => @payment_error(cents, at))
 }
 
 pub spec fn Flow.has_least_error(self, cents: [Int]) -> Bool {
@@ -69,12 +70,12 @@ pub spec fn Flow.has_least_error(self, cents: [Int]) -> Bool {
   }
 }
 
-// Returns each transfer in cents.
+// Returns each edge in cents.
 pub fn Flow.round(self) -> List<Int> {
   proved require @is_in_range(), @balances(@exact())
   claim @is_near(result) and @balances(result) and @has_least_error(result)
 
-  var cents = @transfers.map(transfer => nearest(transfer.amount, @scale))
+  var cents = @edges.map(edge => nearest(edge.amount, @scale))
   @follow_cheapest_flow(edit cents)
   @rebalance(edit cents)
   @lower_error(edit cents)
@@ -91,31 +92,31 @@ fn nearest(amount: Integer, scale: Integer) -> Int {
 
 spec fn Flow.is_turn(self, cents: [Int], at: Int, turn: Turn) -> Bool {
   error = @error(cents, at)
-  @transfers.get(at) is some(transfer)
+  @edges.get(at) is some(edge)
     and turn.change == (if error > 0 { 1 } else if error < 0 { -1 } else { 0 })
-    and turn.from == (if error > 0 { transfer.from } else { transfer.to })
-    and turn.to == (if error > 0 { transfer.to } else { transfer.from })
+    and turn.from == (if error > 0 { edge.from } else { edge.to })
+    and turn.to == (if error > 0 { edge.to } else { edge.from })
     and turn.added_error.value()
-      == if transfer.is_payment { @scale.value() - 2 * max(error, -error) } else { 0 }
+      == if edge.is_payment { @scale.value() - 2 * max(error, -error) } else { 0 }
 }
 
 spec fn Flow.are_turns(self, cents: [Int], turns: [Turn]) -> Bool {
-  turns.size == @transfers.size and every at, turn in turns { @is_turn(cents, at, turn) }
+  turns.size == @edges.size and every at, turn in turns { @is_turn(cents, at, turn) }
 }
 
 fn Flow.turns(self, cents: [Int]) -> List<Turn> {
   proved require @is_near(cents)
   claim @are_turns(cents, result)
 
-  List.filled_by(@transfers.size, at => {
-    transfer = @transfers[at]
-    error = transfer.amount.sub(@scale.mul_int(cents[at]))
+  List.filled_by(@edges.size, at => {
+    edge = @edges[at]
+    error = edge.amount.sub(@scale.mul_int(cents[at]))
     change = error.sign()
     Turn {
-      from: if change > 0 { transfer.from } else { transfer.to },
-      to: if change > 0 { transfer.to } else { transfer.from },
+      from: if change > 0 { edge.from } else { edge.to },
+      to: if change > 0 { edge.to } else { edge.from },
       change,
-      added_error: if transfer.is_payment {
+      added_error: if edge.is_payment {
         @scale.sub(error.mul_int(2 * change))
       } else {
         Integer.from_int(0)
@@ -126,18 +127,18 @@ fn Flow.turns(self, cents: [Int]) -> List<Turn> {
 
 spec fn Flow.is_excess(self, cents: [Int], excess: [i128]) -> Bool {
   excess.size == @node_count
-    and every node, extra in excess { extra == @net(cents, node, @transfers.size) }
+    and every node, extra in excess { extra == @net(cents, node, @edges.size) }
 }
 
 // What arrives at each node less what leaves it.
 fn Flow.excess(self, cents: [Int]) -> List<i128> {
-  proved require @is_in_range(), cents.size == @transfers.size
+  proved require @is_in_range(), cents.size == @edges.size
   claim @is_excess(cents, result)
 
   var excess = List<i128>.filled(@node_count, 0)
-  for at, transfer in @transfers {
-    excess[transfer.from] -= cents[at]
-    excess[transfer.to] += cents[at]
+  for at, edge in @edges {
+    excess[edge.from] -= cents[at]
+    excess[edge.to] += cents[at]
   }
 
   excess
@@ -146,7 +147,7 @@ fn Flow.excess(self, cents: [Int]) -> List<i128> {
 // The library's costs are whole numbers, so they're in millionths of a cent.
 const cost_per_cent = 1_000_000
 
-// Rounds the cheapest set of transfers the other way, so that every node balances.
+// Rounds the cheapest set of edges the other way, so that every node balances.
 fn Flow.follow_cheapest_flow(self, edit cents: [Int]) {
   proved require @is_in_range(), @is_near(cents)
   claim @is_near(cents)
@@ -161,28 +162,28 @@ fn Flow.follow_cheapest_flow(self, edit cents: [Int]) {
 fn Flow.cheapest_turns(self, turns: [Turn], excess: [i128]) -> List<Bool> {
   claim result.size == turns.size
 
-  var edges = List<(Int, Int)>(), capacities = List<u32>(), costs = List<u32>()
+  var ends = List<(Int, Int)>(), capacities = List<u32>(), costs = List<u32>()
   for at, turn in turns {
-    edges.push((turn.from, turn.to))
+    ends.push((turn.from, turn.to))
     capacities.push(u32(turn.change.abs()))
 
     // No payment is free, so that one which is halfway only moves if it has to.
     cost = turn.added_error.mul_int(cost_per_cent).div_rounded(@scale, :half_even)?.to_int()
       else panic("an error is at most a cent")
-    costs.push(u32(cost + Int(@transfers[at].is_payment)))
+    costs.push(u32(cost + Int(@edges[at].is_payment)))
   }
 
   source = @node_count
   sink = @node_count + 1
   for node, cents in excess {
-    edges.push(if cents > 0 { (source, node) } else { (node, sink) })
+    ends.push(if cents > 0 { (source, node) } else { (node, sink) })
     capacities.push(u32(cents.abs()))
     costs.push(0)
   }
 
-  network = graph.Network.from_edges(@node_count + 2, edges) else panic("the edges join its nodes")
+  network = graph.Network.from_edges(@node_count + 2, ends) else panic("the edges join its nodes")
   cheapest = network.min_cost_flow(source, sink, capacities, costs, Int.max_value())
-  cheapest.edge_flows[..turns.size].map(sent => sent > 0)
+  cheapest.edge_flows[..turns.size].map(carried => carried > 0)
 }
 
 // The library's flow is quick, but nothing is proved of it. This moves any cent that it left out of
@@ -253,7 +254,7 @@ fn Flow.path_to_a_shortfall(
 }
 
 // The library can't tell errors apart that differ by less than its unit of cost. Turning a cycle of
-// transfers keeps every node balanced, so this turns any that has less error.
+// edges keeps every node balanced, so this turns any that has less error.
 fn Flow.lower_error(self, edit cents: [Int]) {
   proved require @is_in_range(), @is_near(cents), @balances(cents)
   claim @is_near(cents) and @balances(cents) and @has_least_error(cents)
@@ -264,21 +265,21 @@ fn Flow.lower_error(self, edit cents: [Int]) {
   var order = List.filled_by(cents.size, at => at), rng = random.new(0)
   rng.shuffle(edit order)
 
-  var search = Search(@turns(cents), @node_count)
-  while not search.is_done() {
-    invariant @is_near(cents) and @balances(cents) and @are_turns(cents, search.turns)
+  var simplex = Simplex(@turns(cents), @node_count)
+  while not simplex.is_done() {
+    invariant @is_near(cents) and @balances(cents) and @are_turns(cents, simplex.turns)
 
     for at in order {
-      cycle = search.follow(at) else continue
+      cycle = simplex.follow(at) else continue
       spec before = cents
-      spec turns = search.turns
-      @turn_along(edit cents, search.turns, cycle)
-      search.reverse(cycle)
-      proof turns_lead_back(self, before, turns, cycle, cents, search.turns)
+      spec turns = simplex.turns
+      @turn_along(edit cents, simplex.turns, cycle)
+      simplex.reverse(cycle)
+      proof turns_lead_back(self, before, turns, cycle, cents, simplex.turns)
     }
   }
 
-  proof heights_show_the_least(self, cents, search.turns)
+  proof heights_show_the_least_error(self, cents, simplex.turns)
 }
 
 spec fn are_turned(before: [Int], after: [Int], turns: [Turn], walk: [Int]) -> Bool {

@@ -6,25 +6,25 @@ type Units = Int where 0 <= it <= 30
 
 // Each amount goes round three nodes, so the flow balances.
 fn flow_round(circles: [(Node, Node, Node, Units)]) -> Flow {
-  var transfers = List<Transfer>()
+  var edges = List<Edge>()
   for (a, b, c, units) in circles {
     for (from, to) in [(a, b), (b, c), (c, a)] {
       if from == to { continue }
-      earlier = transfers.find_where(each => each.from == from and each.to == to)
+      earlier = edges.find_where(each => each.from == from and each.to == to)
       if earlier is some(at) {
-        transfers[at].amount = transfers[at].amount.add_int(units)
+        edges[at].amount = edges[at].amount.add_int(units)
       } else {
-        transfers.push(Transfer { from, to, amount: Integer.from_int(units), is_payment: true })
+        edges.push(Edge { from, to, amount: Integer.from_int(units), is_payment: true })
       }
     }
   }
 
-  Flow { node_count: nodes, scale: Integer.from_int(units_per_cent), transfers }
+  Flow { node_count: nodes, scale: Integer.from_int(units_per_cent), edges }
 }
 
 fn Flow.errors(self, cents: [Int]) -> List<Int> {
   List.filled_by(cents.size, at => {
-    units = @transfers[at].amount.to_int() else panic("the amounts are small")
+    units = @edges[at].amount.to_int() else panic("the amounts are small")
     (units - cents[at] * units_per_cent).abs()
   })
 }
@@ -34,8 +34,8 @@ test "a flow is rounded just as well without the library's help" (
 ) {
   flow = flow_round(circles)
   rounding = each(Round.down, Round.up, Round.half_even)
-  var cents = flow.transfers.map(
-    transfer => transfer.amount.div_rounded(flow.scale, rounding)?.to_int()
+  var cents = flow.edges.map(
+    edge => edge.amount.div_rounded(flow.scale, rounding)?.to_int()
       else panic("the amounts are small")
   )
   flow.rebalance(edit cents)
@@ -51,7 +51,7 @@ test "the library's flow leaves nothing to do if no errors are nearly tied" (
   circles: List<(Node, Node, Node, Units)>,
 ) {
   flow = flow_round(circles)
-  var cents = flow.transfers.map(transfer => nearest(transfer.amount, flow.scale))
+  var cents = flow.edges.map(edge => nearest(edge.amount, flow.scale))
   flow.follow_cheapest_flow(edit cents)
   expect cents == flow.round()
 }

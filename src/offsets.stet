@@ -59,7 +59,7 @@ pub fn split_payments(plan: Plan) -> List<Split> {
   claim are_splits_of(plan, result) and send_the_least(plan, result)
   claim any heights: Numbers { fit(result, heights.items) }
 
-  var search = Search {
+  var splitter = Splitter {
     splits: plan.payments.map(payment => Split {
       debt: payment.debt,
       offset: payment.paid,
@@ -69,25 +69,27 @@ pub fn split_payments(plan: Plan) -> List<Split> {
     heights: List.filled(plan.accounts.size, 0),
   }
 
-  var dealings = search.dealings()
-  while search.unsent.any(cents => cents > 0) {
-    invariant add_up_to(search.splits, plan.payments) and search.unsent.size == plan.accounts.size
+  var dealings = splitter.dealings()
+  while splitter.unsent.any(cents => cents > 0) {
+    invariant add_up_to(splitter.splits, plan.payments)
+      and splitter.unsent.size == plan.accounts.size
 
-    routes = search.routes(dealings)
-    if routes.nearest_first.any(party => search.unsent[party] > 0) {
-      search.pass_on(dealings, routes)
+    routes = splitter.routes(dealings)
+    if routes.nearest_first.any(party => splitter.unsent[party] > 0) {
+      splitter.pass_on(dealings, routes)
     } else {
-      search.raise(routes)
-      dealings = search.dealings()
+      splitter.raise(routes)
+      dealings = splitter.dealings()
     }
   }
 
-  proof nothing_unsent_means_balance(search.splits, plan.accounts.size)
-  proof heights_show_the_least(plan, search.splits, search.heights)
-  search.splits
+  proof nothing_unsent_means_balance(splitter.splits, plan.accounts.size)
+  proof heights_show_the_least_is_sent(plan, splitter.splits, splitter.heights)
+  splitter.splits
 }
 
-type Search {
+// The splits so far, while money is still being passed on.
+type Splitter {
   splits: List<Split>,
   unsent: List<Int>,  // What each party has yet to send. It's negative if the party is waiting.
   heights: List<Int>,
@@ -122,7 +124,7 @@ spec fn are_dealings(dealings: [List<Size>], splits: [Split], heights: [Int]) ->
 
 // For each party, the positions of the payments that it makes or receives and that go one height
 // up. No other payment's split can change.
-fn Search.dealings(self) -> List<List<Size>> {
+fn Splitter.dealings(self) -> List<List<Size>> {
   claim are_dealings(result, @splits, @heights)
 
   var dealings = List.filled(@heights.size, List<Size>())
@@ -149,7 +151,7 @@ fn Split.room(self, from: Size) -> Cents {
 type Routes { nearest_first: List<Size>, distances: List<Int?> }
 
 // Whoever has room to pass money to this party has a route.
-spec fn Search.is_explored(self, distances: [Int?], party: Int) -> Bool {
+spec fn Splitter.is_explored(self, distances: [Int?], party: Int) -> Bool {
   distances.size == @heights.size and every split in @splits {
     debt = split.debt
     if rise(debt, @heights) == 1 {
@@ -159,12 +161,12 @@ spec fn Search.is_explored(self, distances: [Int?], party: Int) -> Bool {
   }
 }
 
-spec fn Search.are_all_routes(self, distances: [Int?]) -> Bool {
+spec fn Splitter.are_all_routes(self, distances: [Int?]) -> Bool {
   distances.size == @heights.size
     and every party, distance in distances { distance is none or @is_explored(distances, party) }
 }
 
-fn Search.routes(self, dealings: [List<Size>]) -> Routes {
+fn Splitter.routes(self, dealings: [List<Size>]) -> Routes {
   proved require are_dealings(dealings, @splits, @heights)
   claim @are_all_routes(result.distances)
 
@@ -209,7 +211,7 @@ spec fn split_the_same_payments(splits: [Split], others: [Split]) -> Bool {
 }
 
 // The farthest parties go first, so that money can go all the way in one call.
-fn Search.pass_on(edit self, dealings: [List<Size>], routes: Routes) {
+fn Splitter.pass_on(edit self, dealings: [List<Size>], routes: Routes) {
   proved require are_dealings(dealings, @splits, @heights)
   claim @heights == old @heights and split_the_same_payments(@splits, old @splits)
 
@@ -226,7 +228,7 @@ fn Routes.is_nearer(self, party: Size, than: Size) -> Bool {
 }
 
 // Passes as much as a party has yet to send over one payment, or as much as there's room for.
-fn Search.pass(edit self, at: Size, from: Size) {
+fn Splitter.pass(edit self, at: Size, from: Size) {
   proved require at < @splits.size, rise(@splits[at].debt, @heights) == 1
   claim @heights == old @heights and split_the_same_payments(@splits, old @splits)
 
@@ -238,7 +240,7 @@ fn Search.pass(edit self, at: Size, from: Size) {
   @unsent[debt.creditor] += change
 }
 
-fn Search.raise(edit self, routes: Routes) {
+fn Splitter.raise(edit self, routes: Routes) {
   proved require @are_all_routes(routes.distances)
   claim @splits == old @splits and @unsent == old @unsent
 

@@ -2,7 +2,7 @@
 // balances at every party, and it still has to once it's rounded.
 import ./book { Book, Cents, Debt }
 import ./clearing { Shares }
-import ./flow { Flow, Transfer }
+import ./flow { Flow, Edge }
 import ./numbers { Numbers, item }
 import ./settlement { Settlement }
 
@@ -15,19 +15,19 @@ fn purse(party: Size) -> Int { 2 * party + 1 }
 fn outbox(party: Size) -> Int { 2 * party + 2 }
 
 // What a party pays, and what it receives, on the first `count` debts.
-pub spec fn sent(book: Book, amounts: [Int], party: Int, count: Int) -> Int {
+pub spec fn paid_by(book: Book, amounts: [Int], party: Int, count: Int) -> Int {
   decreases count
 
   if not 0 < count <= book.debts.size { return 0 }
-  sent(book, amounts, party, count - 1)
+  paid_by(book, amounts, party, count - 1)
     + if book.debts[count - 1].debtor == party { item(amounts, count - 1) } else { 0 }
 }
 
-pub spec fn received(book: Book, amounts: [Int], party: Int, count: Int) -> Int {
+pub spec fn paid_to(book: Book, amounts: [Int], party: Int, count: Int) -> Int {
   decreases count
 
   if not 0 < count <= book.debts.size { return 0 }
-  received(book, amounts, party, count - 1)
+  paid_to(book, amounts, party, count - 1)
     + if book.debts[count - 1].creditor == party { item(amounts, count - 1) } else { 0 }
 }
 
@@ -44,8 +44,8 @@ pub spec fn is_rounding(exact: Settlement, amounts: [Int]) -> Bool {
   amounts.size == book.debts.size
     and every at, debt in book.debts { is_near(shares, amounts[at], shares.paid_on(debt)) }
     and every party in 0..book.parties.size {
-      pays = sent(book, amounts, party, book.debts.size)
-      keeps = book.cash(party) + received(book, amounts, party, book.debts.size) - pays
+      pays = paid_by(book, amounts, party, book.debts.size)
+      keeps = book.cash(party) + paid_to(book, amounts, party, book.debts.size) - pays
       is_near(shares, pays, shares.paid_by(book.debts, party))
         and is_near(shares, keeps, shares.funds(book, party) - shares.paid_by(book.debts, party))
     }
@@ -88,8 +88,8 @@ fn flow_of(exact: Settlement) -> Flow {
   claim result.is_in_range() and is_flow_of(exact, result)
 
   scale = exact.shares.denominator
-  var transfers = exact.book.debts.map(debt => {
-    Transfer {
+  var edges = exact.book.debts.map(debt => {
+    Edge {
       from: outbox(debt.debtor),
       to: purse(debt.creditor),
       amount: exact.shares.payment(debt),
@@ -99,23 +99,23 @@ fn flow_of(exact: Settlement) -> Flow {
 
   // A total may go either way at no cost, so that it's the payments that stay nearest.
   for party, totals in exact.shares.totals(exact.book) {
-    invariant Flow { node_count: 2 * exact.book.parties.size + 1, scale, transfers }.is_in_range()
-    invariant transfers.size == exact.book.debts.size + 3 * party and has_payments(exact, transfers)
-    invariant every earlier in 0..party { has_totals(exact, transfers, earlier) }
+    invariant Flow { node_count: 2 * exact.book.parties.size + 1, scale, edges }.is_in_range()
+    invariant edges.size == exact.book.debts.size + 3 * party and has_payments(exact, edges)
+    invariant every earlier in 0..party { has_totals(exact, edges, earlier) }
 
     proof totals_are_in_range(exact, party)
     cash = scale.mul_int(exact.book.parties[party].cash)
     keeps = cash.add(totals.receives).sub(totals.pays)
-    transfers.push(Transfer { from: bank, to: purse(party), amount: cash, is_payment: false })
-    transfers.push(Transfer {
+    edges.push(Edge { from: bank, to: purse(party), amount: cash, is_payment: false })
+    edges.push(Edge {
       from: purse(party),
       to: outbox(party),
       amount: totals.pays,
       is_payment: false,
     })
 
-    transfers.push(Transfer { from: purse(party), to: bank, amount: keeps, is_payment: false })
+    edges.push(Edge { from: purse(party), to: bank, amount: keeps, is_payment: false })
   }
 
-  Flow { node_count: 2 * exact.book.parties.size + 1, scale, transfers }
+  Flow { node_count: 2 * exact.book.parties.size + 1, scale, edges }
 }

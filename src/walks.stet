@@ -5,12 +5,12 @@ import ./numbers { Numbers, item }
 
 pub type Change = Int where -1 <= it <= 1
 
-// What rounding a transfer the other way would do. Taking a cent off it is the same as sending one
+// What rounding an edge the other way would do. Taking a cent off it is the same as sending one
 // back.
 pub data Turn {
   from: Size,
   to: Size,
-  change: Change,  // It's 0 if the transfer is exact.
+  change: Change,  // It's 0 if the edge is exact.
   added_error: Integer,
 }
 
@@ -48,7 +48,7 @@ pub spec fn fit_under(turns: [Turn], heights: [Int]) -> Bool {
 // cycles to find, so it keeps what it has learned from one to the next.
 //
 // The turns that reached the nodes form trees, in which each climbs by just the error that it adds.
-pub type Search { pub readonly turns: List<Turn>, heights: List<Integer>, reached_by: List<Int?> }
+pub type Simplex { pub readonly turns: List<Turn>, heights: List<Integer>, reached_by: List<Int?> }
   claim @heights.size == @reached_by.size and are_arrivals(@turns, @reached_by)
 
 // Each turn that reached a node leads to it.
@@ -61,18 +61,18 @@ spec fn are_arrivals(turns: [Turn], reached_by: [Int?]) -> Bool {
     }
 }
 
-pub fn Search.new(take turns: List<Turn>, node_count: Size) -> Search {
+pub fn Simplex.new(take turns: List<Turn>, node_count: Size) -> Simplex {
   proved require every turn in turns { turn.from < node_count and turn.to < node_count }
   claim identical(result.turns, old turns)
 
-  Search {
+  Simplex {
     turns,
     heights: List.filled(node_count, Integer.from_int(0)),
     reached_by: List<Int?>.filled(node_count, none),
   }
 }
 
-pub fn Search.is_done(self) -> Bool {
+pub fn Simplex.is_done(self) -> Bool {
   claim if result {
     any heights: Numbers { fit_under(@turns, heights.items) }
   }
@@ -84,12 +84,12 @@ pub fn Search.is_done(self) -> Bool {
 }
 
 // The turn climbs by more than the error that it adds.
-fn Search.is_steep(self, turn: Turn) -> Bool {
+fn Simplex.is_steep(self, turn: Turn) -> Bool {
   turn.change != 0 and @heights[turn.from].add(turn.added_error).compare(@heights[turn.to]) < 0
 }
 
 // A turn that's steep either joins a tree, or closes a cycle with less error, which is returned.
-pub fn Search.follow(edit self, at: Size) -> List<Int>? {
+pub fn Simplex.follow(edit self, at: Size) -> List<Int>? {
   proved require at < @turns.size
   claim identical(@turns, old @turns)
   claim if result is some(cycle) {
@@ -105,7 +105,7 @@ pub fn Search.follow(edit self, at: Size) -> List<Int>? {
 }
 
 // Walks back along the turns that reached this one's start, in search of its end.
-fn Search.cycle_closed_by(self, last: Size) -> List<Int>? {
+fn Simplex.cycle_closed_by(self, last: Size) -> List<Int>? {
   proved require last < @turns.size, @turns[last].change != 0
   claim if result is some(cycle) {
     not cycle.is_empty() and is_walk(@turns, cycle, end_of(@turns, cycle), end_of(@turns, cycle))
@@ -132,7 +132,7 @@ fn Search.cycle_closed_by(self, last: Size) -> List<Int>? {
 }
 
 // Moves the end of a turn to fit it, along with every node that's reached from there.
-fn Search.set_heights_after(edit self, first: Size) {
+fn Simplex.set_heights_after(edit self, first: Size) {
   proved require first < @turns.size
   claim identical(@turns, old @turns)
 
@@ -159,9 +159,9 @@ pub spec fn are_reversed(before: [Turn], after: [Turn], walk: [Int]) -> Bool {
   }
 }
 
-// Once a cycle's transfers are rounded the other way, each of its turns leads back. They stay in
+// Once a cycle's edges are rounded the other way, each of its turns leads back. They stay in
 // the tree, apart from the one that would close the cycle again.
-pub fn Search.reverse(edit self, cycle: [Int]) {
+pub fn Simplex.reverse(edit self, cycle: [Int]) {
   proved require not cycle.is_empty(),
     is_walk(@turns, cycle, end_of(@turns, cycle), end_of(@turns, cycle))
   claim are_reversed(old @turns, @turns, cycle)

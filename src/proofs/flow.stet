@@ -9,27 +9,23 @@ proof fn net_after_a_change(
   node: Int,
   count: Int,
 ) {
-  require before.size == flow.transfers.size, 0 <= at < before.size, 0 <= count <= before.size
+  require before.size == flow.edges.size, 0 <= at < before.size, 0 <= count <= before.size
   require after == before.with_item_at(at, item(after, at))
 
   spec change = if at < count { item(after, at) - item(before, at) } else { 0 }
   claim flow.net(after, node, count)
     == flow.net(before, node, count)
-      + (if flow.transfers[at].to == node { change } else { 0 })
-      - (if flow.transfers[at].from == node { change } else { 0 })
+      + (if flow.edges[at].to == node { change } else { 0 })
+      - (if flow.edges[at].from == node { change } else { 0 })
 
   decreases count
 
   if count > 0 { net_after_a_change(flow, before, after, at, node, count - 1) }
 }
 
-// How much higher a transfer ends than it starts, if each node is given a height.
+// How much higher an edge ends than it starts, if each node is given a height.
 spec fn Flow.rise(self, heights: [Int], at: Int) -> Int {
-  if @transfers.get(at) is some(transfer) {
-    item(heights, transfer.to) - item(heights, transfer.from)
-  } else {
-    0
-  }
+  if @edges.get(at) is some(edge) { item(heights, edge.to) - item(heights, edge.from) } else { 0 }
 }
 
 // How far all the money climbs.
@@ -39,7 +35,7 @@ spec fn Flow.climb(self, amounts: [Int], heights: [Int], count: Int) -> Int {
 
 // The climb can be added up node by node, so it's 0 for any amounts that balance.
 proof fn climb_by_nodes(flow: Flow, amounts: [Int], heights: [Int], count: Int) {
-  require flow.is_in_range(), 0 <= count <= flow.transfers.size
+  require flow.is_in_range(), 0 <= count <= flow.edges.size
 
   spec nodes = range_list(0, flow.node_count)
   claim flow.climb(amounts, heights, count)
@@ -50,7 +46,7 @@ proof fn climb_by_nodes(flow: Flow, amounts: [Int], heights: [Int], count: Int) 
   if count == 0 {
     sum_bounds(nodes, node => item(heights, node) * flow.net(amounts, node, count), 0, 0)
   } else {
-    spec last = flow.transfers[count - 1]
+    spec last = flow.edges[count - 1]
     spec amount = item(amounts, count - 1)
     climb_by_nodes(flow, amounts, heights, count - 1)
     sum_differs_at(
@@ -72,13 +68,13 @@ proof fn climb_by_nodes(flow: Flow, amounts: [Int], heights: [Int], count: Int) 
 
 proof fn balance_has_no_climb(flow: Flow, amounts: [Int], heights: [Int]) {
   require flow.is_in_range(), flow.balances(amounts)
-  claim flow.climb(amounts, heights, flow.transfers.size) == 0
+  claim flow.climb(amounts, heights, flow.edges.size) == 0
 
-  climb_by_nodes(flow, amounts, heights, flow.transfers.size)
+  climb_by_nodes(flow, amounts, heights, flow.edges.size)
 }
 
 pub proof fn nets_add_up_to_nothing(flow: Flow, amounts: [Int]) {
-  spec count = flow.transfers.size
+  spec count = flow.edges.size
   spec nodes = range_list(0, flow.node_count)
 
   require flow.is_in_range()
@@ -96,7 +92,7 @@ pub proof fn nets_add_up_to_nothing(flow: Flow, amounts: [Int]) {
 }
 
 proof fn no_excess_means_balance(flow: Flow, cents: [Int]) {
-  spec count = flow.transfers.size
+  spec count = flow.edges.size
 
   require flow.is_in_range(), every node in 0..flow.node_count { flow.net(cents, node, count) <= 0 }
 
@@ -110,10 +106,10 @@ proof fn term_is_at_most_the_sum(xs: [Int], at: Int, f: fn(Int) -> Int) {
   claim f(xs[at]) <= xs.sum(f)
 }
 
-// If no turn leads out of a group, then every transfer into it was rounded down and every one out
+// If no turn leads out of a group, then every edge into it was rounded down and every one out
 // of it up. So the group can't have too much.
 proof fn excess_has_a_way_out(flow: Flow, cents: [Int], turns: [Turn], inside: [Int], start: Int) {
-  spec count = flow.transfers.size
+  spec count = flow.edges.size
 
   require flow.is_in_range(),
     flow.balances(flow.exact()),
@@ -159,7 +155,7 @@ proof fn excess_has_a_way_out(flow: Flow, cents: [Int], turns: [Turn], inside: [
   }
 }
 
-// Once a transfer is rounded the other way, its turn is the one that would undo that.
+// Once an edge is rounded the other way, its turn is the one that would undo that.
 proof fn turns_lead_back(
   flow: Flow,
   cents: [Int],
@@ -212,7 +208,7 @@ proof fn no_other_has_less_error(
   balance_has_no_climb(flow, other, heights)
 }
 
-proof fn heights_show_the_least(flow: Flow, cents: [Int], turns: [Turn]) {
+proof fn heights_show_the_least_error(flow: Flow, cents: [Int], turns: [Turn]) {
   require flow.is_in_range(),
     flow.is_near(cents),
     flow.balances(cents),

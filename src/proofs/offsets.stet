@@ -75,7 +75,7 @@ proof fn savings_add_to_the_climb(splits: [Split], others: [Split], heights: [In
   }
 }
 
-proof fn heights_show_the_least(plan: Plan, splits: [Split], heights: [Int]) {
+proof fn heights_show_the_least_is_sent(plan: Plan, splits: [Split], heights: [Int]) {
   require are_splits_of(plan, splits), fit(splits, heights)
   claim send_the_least(plan, splits)
 

@@ -55,7 +55,7 @@ proof fn roundings_stay_close(
   claim if rounding.is_rounding(exact, amounts) { stays_close(exact, payments, accounts) }
 
   prove every party in 0..accounts.size {
-    rounding.sent(exact.book, amounts, party, payments.size) == accounts[party].pays
-      and rounding.received(exact.book, amounts, party, payments.size) == accounts[party].receives
+    rounding.paid_by(exact.book, amounts, party, payments.size) == accounts[party].pays
+      and rounding.paid_to(exact.book, amounts, party, payments.size) == accounts[party].receives
   }
 }

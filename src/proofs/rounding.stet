@@ -18,51 +18,30 @@ proof fn totals_are_in_range(exact: Settlement, party: Int) {
   prove book.cash(party) + book.is_owed(party) <= Int.max_value()
 }
 
-spec fn is_transfer(
-  transfers: [Transfer],
-  at: Int,
-  from: Int,
-  to: Int,
-  amount: Int,
-  is_payment: Bool,
-) -> Bool {
-  transfers.get(at) is some(transfer)
-    and transfer.from == from
-    and transfer.to == to
-    and transfer.amount.value() == amount
-    and transfer.is_payment == is_payment
+spec fn is_edge(edges: [Edge], at: Int, from: Int, to: Int, amount: Int, is_payment: Bool) -> Bool {
+  edges.get(at) is some(edge)
+    and edge.from == from
+    and edge.to == to
+    and edge.amount.value() == amount
+    and edge.is_payment == is_payment
 }
 
-spec fn has_payments(exact: Settlement, transfers: [Transfer]) -> Bool {
+spec fn has_payments(exact: Settlement, edges: [Edge]) -> Bool {
   every at, debt in exact.book.debts {
-    is_transfer(
-      transfers,
-      at,
-      2 * debt.debtor + 2,
-      2 * debt.creditor + 1,
-      exact.shares.paid_on(debt),
-      true,
-    )
+    is_edge(edges, at, 2 * debt.debtor + 2, 2 * debt.creditor + 1, exact.shares.paid_on(debt), true)
   }
 }
 
-// Where a party's cash is among the transfers. What it pays and what it keeps come next.
+// Where a party's cash is among the edges. What it pays and what it keeps come next.
 spec fn cash_at(book: Book, party: Int) -> Int { book.debts.size + 3 * party }
 
-spec fn has_totals(exact: Settlement, transfers: [Transfer], party: Int) -> Bool {
+spec fn has_totals(exact: Settlement, edges: [Edge], party: Int) -> Bool {
   at = cash_at(exact.book, party)
   pays = exact.shares.paid_by(exact.book.debts, party)
-  is_transfer(
-    transfers,
-    at,
-    bank,
-    2 * party + 1,
-    exact.book.cash(party) * exact.shares.scale(),
-    false,
-  )
-    and is_transfer(transfers, at + 1, 2 * party + 1, 2 * party + 2, pays, false)
-    and is_transfer(
-      transfers,
+  is_edge(edges, at, bank, 2 * party + 1, exact.book.cash(party) * exact.shares.scale(), false)
+    and is_edge(edges, at + 1, 2 * party + 1, 2 * party + 2, pays, false)
+    and is_edge(
+      edges,
       at + 2,
       2 * party + 1,
       bank,
@@ -74,15 +53,15 @@ spec fn has_totals(exact: Settlement, transfers: [Transfer], party: Int) -> Bool
 spec fn is_flow_of(exact: Settlement, money: Flow) -> Bool {
   money.scale.value() == exact.shares.scale()
     and money.node_count == 2 * exact.book.parties.size + 1
-    and money.transfers.size == cash_at(exact.book, exact.book.parties.size)
-    and has_payments(exact, money.transfers)
-    and every party in 0..exact.book.parties.size { has_totals(exact, money.transfers, party) }
+    and money.edges.size == cash_at(exact.book, exact.book.parties.size)
+    and has_payments(exact, money.edges)
+    and every party in 0..exact.book.parties.size { has_totals(exact, money.edges, party) }
 }
 
 proof fn net_of_payments(exact: Settlement, money: Flow, amounts: [Int], party: Int, count: Int) {
-  require has_payments(exact, money.transfers), 0 <= count <= exact.book.debts.size
-  claim money.net(amounts, 2 * party + 1, count) == received(exact.book, amounts, party, count)
-  claim money.net(amounts, 2 * party + 2, count) == -sent(exact.book, amounts, party, count)
+  require has_payments(exact, money.edges), 0 <= count <= exact.book.debts.size
+  claim money.net(amounts, 2 * party + 1, count) == paid_to(exact.book, amounts, party, count)
+  claim money.net(amounts, 2 * party + 2, count) == -paid_by(exact.book, amounts, party, count)
   decreases count
 
   if count > 0 { net_of_payments(exact, money, amounts, party, count - 1) }
@@ -95,7 +74,7 @@ proof fn net_of_totals(exact: Settlement, money: Flow, amounts: [Int], party: In
   spec book = exact.book
   spec at = cash_at(book, party)
   claim money.net(amounts, 2 * party + 1, cash_at(book, count))
-    == received(book, amounts, party, book.debts.size)
+    == paid_to(book, amounts, party, book.debts.size)
       + if party < count {
         item(amounts, at) - item(amounts, at + 1) - item(amounts, at + 2)
       } else {
@@ -103,7 +82,7 @@ proof fn net_of_totals(exact: Settlement, money: Flow, amounts: [Int], party: In
       }
 
   claim money.net(amounts, 2 * party + 2, cash_at(book, count))
-    == -sent(book, amounts, party, book.debts.size)
+    == -paid_by(book, amounts, party, book.debts.size)
       + if party < count { item(amounts, at + 1) } else { 0 }
 
   decreases count
@@ -118,7 +97,7 @@ proof fn net_of_totals(exact: Settlement, money: Flow, amounts: [Int], party: In
 }
 
 proof fn three_more(exact: Settlement, money: Flow, amounts: [Int], party: Int, node: Int) {
-  require has_totals(exact, money.transfers, party), node != bank
+  require has_totals(exact, money.edges, party), node != bank
 
   spec at = cash_at(exact.book, party)
   claim money.net(amounts, node, at + 3)
@@ -134,9 +113,9 @@ proof fn three_more(exact: Settlement, money: Flow, amounts: [Int], party: Int, 
 // The amounts of a party's totals are what its payments add up to.
 spec fn adds_up(book: Book, amounts: [Int], party: Int) -> Bool {
   at = cash_at(book, party)
-  item(amounts, at + 1) == sent(book, amounts, party, book.debts.size)
+  item(amounts, at + 1) == paid_by(book, amounts, party, book.debts.size)
     and item(amounts, at + 2)
-      == item(amounts, at) + received(book, amounts, party, book.debts.size) - item(amounts, at + 1)
+      == item(amounts, at) + paid_to(book, amounts, party, book.debts.size) - item(amounts, at + 1)
 }
 
 proof fn balance_means_adding_up(exact: Settlement, money: Flow, amounts: [Int]) {
@@ -147,30 +126,30 @@ proof fn balance_means_adding_up(exact: Settlement, money: Flow, amounts: [Int])
 
   prove every party in 0..size {
     adds_up(exact.book, amounts, party)
-      == (money.net(amounts, 2 * party + 1, money.transfers.size) == 0
-        and money.net(amounts, 2 * party + 2, money.transfers.size) == 0)
+      == (money.net(amounts, 2 * party + 1, money.edges.size) == 0
+        and money.net(amounts, 2 * party + 2, money.edges.size) == 0)
   } by {
     net_of_totals(exact, money, amounts, party, size)
   }
 
   if every party in 0..size { adds_up(exact.book, amounts, party) } {
-    prove every node in 1..money.node_count { money.net(amounts, node, money.transfers.size) == 0 }
+    prove every node in 1..money.node_count { money.net(amounts, node, money.edges.size) == 0 }
 
     flow.nets_add_up_to_nothing(money, amounts)
     sum_differs_at(
       range_list(0, money.node_count),
       bank,
-      node => money.net(amounts, node, money.transfers.size),
+      node => money.net(amounts, node, money.edges.size),
       _ => 0,
     )
   }
 }
 
 proof fn exact_totals(exact: Settlement, money: Flow, party: Int, count: Int) {
-  require has_payments(exact, money.transfers), 0 <= count <= exact.book.debts.size
-  claim sent(exact.book, money.exact(), party, count)
+  require has_payments(exact, money.edges), 0 <= count <= exact.book.debts.size
+  claim paid_by(exact.book, money.exact(), party, count)
     == exact.shares.paid_by(exact.book.debts[..count], party)
-  claim received(exact.book, money.exact(), party, count)
+  claim paid_to(exact.book, money.exact(), party, count)
     == exact.shares.paid_to(exact.book.debts[..count], party)
   decreases count
 
@@ -190,8 +169,8 @@ proof fn exact_flow_balances(exact: Settlement, money: Flow) {
 
 proof fn only_payments_count(book: Book, amounts: [Int], payments: [Int], party: Int, count: Int) {
   require payments.size == book.debts.size, payments.is_prefix_of(amounts)
-  claim sent(book, amounts, party, count) == sent(book, payments, party, count)
-  claim received(book, amounts, party, count) == received(book, payments, party, count)
+  claim paid_by(book, amounts, party, count) == paid_by(book, payments, party, count)
+  claim paid_to(book, amounts, party, count) == paid_to(book, payments, party, count)
   decreases count
 
   if count > 0 {
@@ -213,14 +192,14 @@ proof fn payments_are_a_rounding(exact: Settlement, money: Flow, cents: [Int]) {
   }
 
   prove every party in 0..book.parties.size {
-    pays = sent(book, payments, party, book.debts.size)
-    keeps = book.cash(party) + received(book, payments, party, book.debts.size) - pays
+    pays = paid_by(book, payments, party, book.debts.size)
+    keeps = book.cash(party) + paid_to(book, payments, party, book.debts.size) - pays
     is_near(shares, pays, shares.paid_by(book.debts, party))
       and is_near(shares, keeps, shares.funds(book, party) - shares.paid_by(book.debts, party))
   } by {
     spec at = cash_at(book, party)
     only_payments_count(book, cents, payments, party, book.debts.size)
-    prove has_totals(exact, money.transfers, party) and adds_up(book, cents, party)
+    prove has_totals(exact, money.edges, party) and adds_up(book, cents, party)
     prove money.error(cents, at) == (book.cash(party) - item(cents, at)) * shares.scale()
     prove money.error(cents, at + 2)
       == shares.funds(book, party)
@@ -236,8 +215,8 @@ spec fn with_totals(book: Book, payments: [Int], count: Int) -> [Int] {
 
   if count <= 0 { return payments }
   cash = book.cash(count - 1)
-  pays = sent(book, payments, count - 1, book.debts.size)
-  keeps = cash + received(book, payments, count - 1, book.debts.size) - pays
+  pays = paid_by(book, payments, count - 1, book.debts.size)
+  keeps = cash + paid_to(book, payments, count - 1, book.debts.size) - pays
   with_totals(book, payments, count - 1) + [cash, pays, keeps]
 }
 
@@ -247,9 +226,9 @@ proof fn totals_of(book: Book, payments: [Int], party: Int, count: Int) {
   spec all = with_totals(book, payments, count)
   spec at = cash_at(book, party)
   claim item(all, at) == book.cash(party)
-    and item(all, at + 1) == sent(book, payments, party, book.debts.size)
+    and item(all, at + 1) == paid_by(book, payments, party, book.debts.size)
   claim item(all, at + 2)
-    == book.cash(party) + received(book, payments, party, book.debts.size) - item(all, at + 1)
+    == book.cash(party) + paid_to(book, payments, party, book.debts.size) - item(all, at + 1)
 
   decreases count
 
@@ -275,7 +254,7 @@ proof fn a_rounding_rounds_the_flow(exact: Settlement, money: Flow, payments: [I
     spec party = (at - book.debts.size) / 3
     spec first = cash_at(book, party)
     totals_of(book, payments, party, book.parties.size)
-    prove has_totals(exact, money.transfers, party)
+    prove has_totals(exact, money.edges, party)
     prove -scale < money.error(all, first + 1) < scale
     prove -scale < money.error(all, first + 2) < scale
   }
@@ -287,15 +266,13 @@ proof fn only_payments_have_error(exact: Settlement, money: Flow, amounts: [Int]
     payments.is_prefix_of(amounts)
   claim money.total_error(amounts) == total_error(exact, payments)
 
-  prove every at in payments.size..money.transfers.size {
-    money.payment_error(amounts, at) == 0
-  } by {
+  prove every at in payments.size..money.edges.size { money.payment_error(amounts, at) == 0 } by {
     spec party = (at - payments.size) / 3
-    prove has_totals(exact, money.transfers, party)
+    prove has_totals(exact, money.edges, party)
   }
 
   sum_bounds(
-    range_list(payments.size, money.transfers.size),
+    range_list(payments.size, money.edges.size),
     at => money.payment_error(amounts, at),
     0,
     0,
