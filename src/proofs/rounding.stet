@@ -1,5 +1,11 @@
-// A settlement is a flow that can be rounded.
+// A settlement is a flow that can be rounded. Its nodes are the bank, and each party's purse and
+// outbox. It has an edge for each payment, and then three for each party: its cash, what it pays in
+// all and what it keeps.
 part of rounding
+
+// These are kept apart from `purse` and `outbox`, since the claims of `flow_of` check those.
+spec fn purse_node(party: Int) -> Int { 2 * party + 1 }
+spec fn outbox_node(party: Int) -> Int { 2 * party + 2 }
 
 proof fn totals_are_in_range(exact: Settlement, party: Int) {
   require 0 <= party < exact.book.parties.size
@@ -28,7 +34,14 @@ spec fn is_edge(edges: [Edge], at: Int, from: Int, to: Int, amount: Int, is_paym
 
 spec fn has_payments(exact: Settlement, edges: [Edge]) -> Bool {
   every at, debt in exact.book.debts {
-    is_edge(edges, at, 2 * debt.debtor + 2, 2 * debt.creditor + 1, exact.shares.paid_on(debt), true)
+    is_edge(
+      edges,
+      at,
+      outbox_node(debt.debtor),
+      purse_node(debt.creditor),
+      exact.shares.paid_on(debt),
+      true,
+    )
   }
 }
 
@@ -38,12 +51,12 @@ spec fn cash_at(book: Book, party: Int) -> Int { book.debts.size + 3 * party }
 spec fn has_totals(exact: Settlement, edges: [Edge], party: Int) -> Bool {
   at = cash_at(exact.book, party)
   pays = exact.shares.paid_by(exact.book.debts, party)
-  is_edge(edges, at, bank, 2 * party + 1, exact.book.cash(party) * exact.shares.scale(), false)
-    and is_edge(edges, at + 1, 2 * party + 1, 2 * party + 2, pays, false)
+  is_edge(edges, at, bank, purse_node(party), exact.book.cash(party) * exact.shares.scale(), false)
+    and is_edge(edges, at + 1, purse_node(party), outbox_node(party), pays, false)
     and is_edge(
       edges,
       at + 2,
-      2 * party + 1,
+      purse_node(party),
       bank,
       exact.shares.funds(exact.book, party) - pays,
       false,
@@ -60,8 +73,8 @@ spec fn is_flow_of(exact: Settlement, money: Flow) -> Bool {
 
 proof fn net_of_payments(exact: Settlement, money: Flow, amounts: [Int], party: Int, count: Int) {
   require has_payments(exact, money.edges), 0 <= count <= exact.book.debts.size
-  claim money.net(amounts, 2 * party + 1, count) == paid_to(exact.book, amounts, party, count)
-  claim money.net(amounts, 2 * party + 2, count) == -paid_by(exact.book, amounts, party, count)
+  claim money.net(amounts, purse_node(party), count) == paid_to(exact.book, amounts, party, count)
+  claim money.net(amounts, outbox_node(party), count) == -paid_by(exact.book, amounts, party, count)
   decreases count
 
   if count > 0 { net_of_payments(exact, money, amounts, party, count - 1) }
@@ -73,7 +86,7 @@ proof fn net_of_totals(exact: Settlement, money: Flow, amounts: [Int], party: In
 
   spec book = exact.book
   spec at = cash_at(book, party)
-  claim money.net(amounts, 2 * party + 1, cash_at(book, count))
+  claim money.net(amounts, purse_node(party), cash_at(book, count))
     == paid_to(book, amounts, party, book.debts.size)
       + if party < count {
         item(amounts, at) - item(amounts, at + 1) - item(amounts, at + 2)
@@ -81,7 +94,7 @@ proof fn net_of_totals(exact: Settlement, money: Flow, amounts: [Int], party: In
         0
       }
 
-  claim money.net(amounts, 2 * party + 2, cash_at(book, count))
+  claim money.net(amounts, outbox_node(party), cash_at(book, count))
     == -paid_by(book, amounts, party, book.debts.size)
       + if party < count { item(amounts, at + 1) } else { 0 }
 
@@ -91,8 +104,8 @@ proof fn net_of_totals(exact: Settlement, money: Flow, amounts: [Int], party: In
     net_of_payments(exact, money, amounts, party, book.debts.size)
   } else {
     net_of_totals(exact, money, amounts, party, count - 1)
-    three_more(exact, money, amounts, count - 1, 2 * party + 1)
-    three_more(exact, money, amounts, count - 1, 2 * party + 2)
+    three_more(exact, money, amounts, count - 1, purse_node(party))
+    three_more(exact, money, amounts, count - 1, outbox_node(party))
   }
 }
 
@@ -102,12 +115,12 @@ proof fn three_more(exact: Settlement, money: Flow, amounts: [Int], party: Int, 
   spec at = cash_at(exact.book, party)
   claim money.net(amounts, node, at + 3)
     == money.net(amounts, node, at)
-      + (if node == 2 * party + 1 {
+      + (if node == purse_node(party) {
         item(amounts, at) - item(amounts, at + 1) - item(amounts, at + 2)
       } else {
         0
       })
-      + (if node == 2 * party + 2 { item(amounts, at + 1) } else { 0 })
+      + (if node == outbox_node(party) { item(amounts, at + 1) } else { 0 })
 }
 
 // The amounts of a party's totals are what its payments add up to.
@@ -126,14 +139,18 @@ proof fn balance_means_adding_up(exact: Settlement, money: Flow, amounts: [Int])
 
   prove every party in 0..size {
     adds_up(exact.book, amounts, party)
-      == (money.net(amounts, 2 * party + 1, money.edges.size) == 0
-        and money.net(amounts, 2 * party + 2, money.edges.size) == 0)
+      == (money.net(amounts, purse_node(party), money.edges.size) == 0
+        and money.net(amounts, outbox_node(party), money.edges.size) == 0)
   } by {
     net_of_totals(exact, money, amounts, party, size)
   }
 
   if every party in 0..size { adds_up(exact.book, amounts, party) } {
-    prove every node in 1..money.node_count { money.net(amounts, node, money.edges.size) == 0 }
+    prove every node in 1..money.node_count { money.net(amounts, node, money.edges.size) == 0 } by {
+      spec party = (node - 1) / 2
+      prove node == purse_node(party) or node == outbox_node(party)
+      prove adds_up(exact.book, amounts, party)
+    }
 
     flow.nets_add_up_to_nothing(money, amounts)
     sum_differs_at(
