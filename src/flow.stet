@@ -1,14 +1,14 @@
 // Rounds a flow of money to whole cents, so that it still balances at every node.
 //
 // Rounding each amount to the nearest cent can upset the balance, so some are rounded the other
-// way. That can always be done, as proofs/flow.stet shows.
+// way, or "turned". That can always be done, as proofs/flow.stet shows. Start at `Flow.round`.
 import big { Integer }
 import graph
 import random
 import ./numbers { Numbers, item }
-import ./walks { Simplex, Turn, are_reversed, end_of, fit_under, is_walk, start_of }
+import ./walks { Turn, end_of, is_walk, start_of }
 
-part proofs/flow
+part simplex, proofs/flow
 
 // An exact amount that moves between two nodes, such as a payment or a party's cash. Only the error
 // in a payment counts.
@@ -70,7 +70,18 @@ pub spec fn Flow.has_least_error(self, cents: [Int]) -> Bool {
   }
 }
 
-// Returns each edge in cents.
+// Returns each edge in cents. There are four stages, and each keeps every edge within a cent:
+//
+// 1. `nearest` rounds each edge by itself, which may leave nodes out of balance.
+// 2. `follow_cheapest_flow` is there for speed. A library's minimum-cost flow turns edges until the
+//    nodes balance, with the least error or very nearly. Neither of those is proved.
+// 3. `rebalance` is there for the proof that the nodes balance. It's slow, but has nothing to do
+//    unless the library is wrong.
+// 4. `lower_error`, in simplex.stet, is there for the proof that the error is the least. It also
+//    has real work when errors are nearly tied, since the library can't tell those apart.
+//
+// So the claim would hold without stage 2, but large flows would be slow, and ties might go another
+// way.
 pub fn Flow.round(self) -> List<Int> {
   proved require @is_in_range(), @balances(@exact())
   claim @is_near(result) and @balances(result) and @has_least_error(result)
@@ -186,8 +197,7 @@ fn Flow.cheapest_turns(self, turns: [Turn], excess: [i128]) -> List<Bool> {
   cheapest.edge_flows[..turns.size].map(carried => carried > 0)
 }
 
-// The library's flow is quick, but nothing is proved of it. This moves any cent that it left out of
-// balance, one at a time.
+// Moves any cent that's out of balance, one at a time.
 fn Flow.rebalance(self, edit cents: [Int]) {
   proved require @is_in_range(), @balances(@exact()), @is_near(cents)
   claim @is_near(cents) and @balances(cents)
@@ -251,35 +261,6 @@ fn Flow.path_to_a_shortfall(
 
   proof excess_has_a_way_out(self, cents, turns, paths.map(path => Int(path is not none)), start)
   panic("the exact flow balances, so every extra cent has somewhere to go")
-}
-
-// The library can't tell errors apart that differ by less than its unit of cost. Turning a cycle of
-// edges keeps every node balanced, so this turns any that has less error.
-fn Flow.lower_error(self, edit cents: [Int]) {
-  proved require @is_in_range(), @is_near(cents), @balances(cents)
-  claim @is_near(cents) and @balances(cents) and @has_least_error(cents)
-  claim never panics
-
-  // In the order of the debts, a file with a regular pattern takes several times as long. The seed
-  // is fixed, so the same debts always get the same rounding.
-  var order = List.filled_by(cents.size, at => at), rng = random.new(0)
-  rng.shuffle(edit order)
-
-  var simplex = Simplex(@turns(cents), @node_count)
-  while not simplex.is_done() {
-    invariant @is_near(cents) and @balances(cents) and @are_turns(cents, simplex.turns)
-
-    for at in order {
-      cycle = simplex.follow(at) else continue
-      spec before = cents
-      spec turns = simplex.turns
-      @turn_along(edit cents, simplex.turns, cycle)
-      simplex.reverse(cycle)
-      proof turns_lead_back(self, before, turns, cycle, cents, simplex.turns)
-    }
-  }
-
-  proof heights_show_the_least_error(self, cents, simplex.turns)
 }
 
 spec fn are_turned(before: [Int], after: [Int], turns: [Turn], walk: [Int]) -> Bool {

@@ -1,4 +1,11 @@
-// Why a flow can always be rounded.
+// Why a flow can always be rounded, and why the rounding that's found has the least error.
+//
+// Both proofs give each node a height, and use the fact that money which balances climbs by nothing
+// in all (`balance_has_no_climb`).
+//
+// - `excess_has_a_way_out` shows that `rebalance` can always move a cent that's out of balance.
+// - `heights_show_the_least_error` shows that once `lower_error` has heights that every turn fits
+//   under, no other rounding has less error.
 part of flow
 
 proof fn net_after_a_change(
