@@ -149,7 +149,6 @@ proof fn balance_means_adding_up(exact: Settlement, money: Flow, amounts: [Int])
     prove every node in 1..money.node_count { money.net(amounts, node, money.edges.size) == 0 } by {
       spec party = (node - 1) / 2
       prove node == purse_node(party) or node == outbox_node(party)
-      prove adds_up(exact.book, amounts, party)
     }
 
     flow.nets_add_up_to_nothing(money, amounts)
